@@ -1,6 +1,11 @@
 // The reasons that the package refuses a call. Every number is a position, counted from 0.
 
-pub type Problem = wrong_size(expected: Int, found: Int) | not_finite(feature: Int) | out_of_range
+pub type Problem =
+  | wrong_size(expected: Int, found: Int)
+  | not_finite(feature: Int)
+  | out_of_range
+  | bad_record(record: Int, feature_count: Int)
+  | no_such_record(judgment: Int, record: Int)
 
 pub Problem is Shown {
   fn text(self) -> Text {
@@ -8,6 +13,10 @@ pub Problem is Shown {
       :wrong_size(expected, found) => "expected {expected} features, but found {found}"
       :not_finite(feature) => "feature {feature} isn't a finite number"
       :out_of_range => "the answer is too large for a 64-bit float, so rescale the features"
+      :bad_record(record, count) =>
+        "record {record} isn't a list of {count.with_noun("finite number", "finite numbers")}"
+      :no_such_record(judgment, record) =>
+        "judgment {judgment} names record {record}, which doesn't exist"
     }
   }
 }

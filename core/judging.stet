@@ -1,0 +1,64 @@
+// Judgments, and what a distance makes of them.
+
+import ./distance { Distance }
+import ./problem { Problem }
+import ./vector
+
+// The positions of two records, in either order.
+pub type Pair = (Int, Int)
+
+// Says that the records of one pair are strictly closer together than those of another.
+pub data Judgment { closer: Pair, farther: Pair }
+
+// Says that `anchor` is more like `closer` than it's like `farther`.
+pub fn Judgment.triplet(anchor: Int, closer: Int, farther: Int) -> Judgment {
+  Judgment { closer: (anchor, closer), farther: (anchor, farther) }
+}
+
+// How far apart a distance puts each of a judgment's two pairs.
+pub data Outcome { closer: F64, farther: F64 }
+
+// A tie doesn't satisfy a judgment.
+pub fn Outcome.is_satisfied(self) -> Bool { @closer < @farther }
+
+// Checks that each record is well formed, and that the judgments only name those records.
+pub fn check(records: [List<F64>], feature_count: Size, judgments: [Judgment]) fails Problem {
+  if records.find_where(record => not vector.is_valid(record, feature_count)) is some(position) {
+    fail :bad_record(position, feature_count)
+  }
+
+  for position, judgment in judgments {
+    for record in [judgment.closer.0, judgment.closer.1, judgment.farther.0, judgment.farther.1] {
+      if not (0 <= record < records.size) { fail :no_such_record(position, record) }
+    }
+  }
+}
+
+// What a caller would find by measuring the two pairs for themselves.
+pub spec fn satisfies(metric: Distance, records: [List<F64>], judgment: Judgment) -> Bool {
+  a = records.get(judgment.closer.0) else return false
+  b = records.get(judgment.closer.1) else return false
+  c = records.get(judgment.farther.0) else return false
+  d = records.get(judgment.farther.1) else return false
+  (metric.between(a, b) < metric.between(c, d)) catch _ { false }
+}
+
+// Returns the outcome of each judgment, in order.
+pub fn evaluate(metric: Distance, records: [List<F64>], judgments: [Judgment]) -> List<Outcome>
+    fails Problem {
+  claim if succeeds {
+    result.size == judgments.size and every i, judgment in judgments {
+      result[i].is_satisfied() == satisfies(metric, records, judgment)
+    }
+  }
+
+  check(records, metric.feature_count, judgments)
+  var outcomes = List<Outcome>()
+  for judgment in judgments {
+    closer = metric.between(records[judgment.closer.0], records[judgment.closer.1])
+    farther = metric.between(records[judgment.farther.0], records[judgment.farther.1])
+    outcomes.push(Outcome { closer, farther })
+  }
+
+  outcomes
+}
