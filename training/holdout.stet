@@ -1,0 +1,27 @@
+// Chooses the judgments to hold back from training.
+
+import random
+
+import ../core/pairs { Comparison }
+
+pub type Percent = Int where 1 <= it <= 99
+
+// Two pairs that someone was asked to compare, whatever the answer was.
+type Question = (Int, Int)
+
+fn question(comparison: Comparison) -> Question {
+  (min(comparison.closer, comparison.farther), max(comparison.closer, comparison.farther))
+}
+
+// Returns whether each judgment is held back. All the answers to one question stay together, since
+// a model could otherwise pass its test by remembering a repeat. The number of questions is rounded
+// up, but one is always left to learn from.
+pub fn choose(comparisons: [Comparison], percent: Percent, seed: Int) -> List<Bool> {
+  claim result.size == comparisons.size
+
+  questions = Set.of(comparisons.map(question)).keys()
+  count = min((questions.size * percent).ceil_div(100), max(questions.size - 1, 0))
+  var rng = random.new(seed)
+  held_back = Set.of(rng.sample(questions, count))
+  comparisons.map(comparison => held_back.has(question(comparison)))
+}
