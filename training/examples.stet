@@ -1,0 +1,65 @@
+// Turns judgments into the numbers that training reads, with each feature's unit taken out.
+
+import ../core/judging { Judgment }
+import ../core/problem { Problem }
+import ../core/vector
+
+// The differences within a judgment's two pairs.
+pub data Example { closer: List<F64>, farther: List<F64> }
+
+// `units` has each feature's typical difference, or 0 if it never differs.
+pub type Examples { units: List<F64>, pub readonly items: List<Example> }
+
+pub fn Examples.of(records: [List<F64>], feature_count: Size, judgments: [Judgment]) -> Examples
+    fails Problem {
+  var items = judgments.map(judgment => Example {
+    closer: vector.difference(records[judgment.closer.0], records[judgment.closer.1]),
+    farther: vector.difference(records[judgment.farther.0], records[judgment.farther.1]),
+  })
+
+  // Nothing can push equal records apart.
+  items.retain(example => example.farther.any(x => x != 0.0))
+  units = List.filled_by(feature_count, feature => typical_difference(items, feature))
+  for edit example in items { example.standardize(units) }
+  Examples { units, items }
+}
+
+// The median isn't thrown by an outlier, and leaving out zeros suits a feature that seldom differs.
+fn typical_difference(examples: [Example], feature: Int) -> F64 {
+  var sizes = List<F64>()
+  for example in examples {
+    for x in [example.closer[feature], example.farther[feature]] {
+      if x != 0.0 { sizes.push(x.abs()) }
+    }
+  }
+
+  if sizes.is_empty() { return 0.0 }
+  sizes.sort_by(x => x)
+  sizes[(sizes.size - 1) / 2]
+}
+
+fn Example.standardize(edit self, units: [F64]) fails Problem {
+  closer = per_unit(@closer, units)
+  farther = per_unit(@farther, units)
+
+  // The loss only looks at the ratio of the two pairs, so they're scaled together to a size whose
+  // square can't overflow.
+  size = max(vector.length(closer), vector.length(farther))
+  if not (size > 0.0 and size.is_finite()) { fail :out_of_range }
+  @closer = closer.map(x => x / size)
+  @farther = farther.map(x => x / size)
+}
+
+fn per_unit(values: [F64], units: [F64]) -> List<F64> fails Problem {
+  scaled = List.filled_by(units.size, i => if units[i] == 0.0 { 0.0 } else { values[i] / units[i] })
+  if scaled.any(x => not x.is_finite()) { fail :out_of_range }
+  scaled
+}
+
+pub fn Examples.feature_count(self) -> Size { @units.size }
+
+// Converts coefficients that were fitted to the examples into ones for the caller's records. A
+// feature that never differed gets 0, since nothing says that it matters.
+pub fn Examples.in_original_units(self, coefficients: [F64]) -> List<F64> fails Problem {
+  per_unit(coefficients, @units)
+}

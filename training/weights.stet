@@ -1,0 +1,47 @@
+// Learns a weight for each feature.
+
+import math
+
+import ../core/distance { Distance }
+import ../core/problem { Problem }
+import ./examples { Example, Examples }
+import ./loss { Loss }
+import ./minimize { Slope }
+
+pub fn fit(examples: Examples, stages: [Loss], max_steps: Size) -> Distance fails Problem {
+  var weights = List.filled(examples.feature_count(), 1.0)
+  for stage in stages {
+    weights =
+      minimize.descend(revived(weights), max_steps, point => slope(point, examples.items, stage))
+  }
+
+  // Only a weight's square matters, so the search was free to make it negative.
+  Distance.weighted(examples.in_original_units(weights.map(weight => weight.abs())))
+}
+
+// A weight of 0 has no slope, so a minor feature that one stage dropped could never come back.
+fn revived(weights: [F64]) -> List<F64> {
+  typical = (math.dot(weights, weights) / F64(weights.size)).sqrt()
+  weights.map(weight => max(weight.abs(), 0.3 * typical))
+}
+
+fn slope(weights: [F64], examples: [Example], stage: Loss) -> Slope {
+  var value = 0.0, gradient = List.filled(weights.size, 0.0)
+  for example in examples {
+    cost =
+      stage.cost(squared_length(weights, example.closer), squared_length(weights, example.farther))
+    if cost.value == 0.0 { continue }
+
+    value += cost.value
+    for i, weight in weights {
+      (near, far) = (example.closer[i], example.farther[i])
+      gradient[i] += 2.0 * weight * (cost.by_near * near * near + cost.by_far * far * far)
+    }
+  }
+
+  Slope { value, gradient }
+}
+
+fn squared_length(weights: [F64], difference: [F64]) -> F64 {
+  math.sum_of_pairs(weights, difference, (weight, x) => (weight * x) * (weight * x))
+}
