@@ -1,0 +1,26 @@
+import ./simulated
+
+// No weights can express this, since it mixes the features.
+fn truth() -> Distance {
+  Distance.projected(5, [[1.0, -1.0, 0.0, 0.0, 0.0], [0.0, 0.0, 0.5, 0.5, 0.0]])
+}
+
+test "the gradient is the loss's" {
+  records = simulated.records(20, 5, 0)
+  items = Examples.of(records, 5, simulated.judgments(truth(), records, 30, 0)).items
+  stage = loss.stages(0.2)[each(0..3)]
+  matrix = simulated.records(1, 10, 1)[0]
+  expect simulated.is_gradient_right(matrix, point => slope(point, 2, items, stage))
+}
+
+test "it recovers a judge's projection, though one answer in twenty is reversed" {
+  seed = each(0..3)
+  max_axes = each(2, 4, 99)
+  records = simulated.records(60, 5, seed)
+  var judgments = simulated.judgments(truth(), records, 500, seed)
+  for edit judgment in judgments[..25] { judgment = simulated.reversed(judgment) }
+
+  learned = fit(Examples.of(records, 5, judgments), loss.stages(0.2), 100, max_axes, seed)
+  expect learned.model is :projection(axes) and axes.size == min(max_axes, 5)
+  expect simulated.agreement(learned, truth()) >= 94
+}
