@@ -1,16 +1,163 @@
 // Learns a distance between numeric records from judgments that one pair is closer than another,
 // and identifies the judgments that it can't reconcile.
+//
+//     judgments.push(similar.Judgment.triplet(0, 1, 2))  // Record 0 is more like 1 than like 2.
+//     report = similar.learn(records, judgments)
+//     apart = report.distance.between(records[0], new_record)
+//
+// Records, features and judgments are all named by their positions, counted from 0.
 
 pub module
 
 import ./core/distance
-import ./core/judging
+import ./core/judging { satisfied_count }
+import ./core/pairs
 import ./core/problem
+import ./training/examples { Examples }
+import ./training/holdout
+import ./training/loss
+import ./training/projection
+import ./training/weights
 
 pub type Distance = distance.Distance
 pub type Judgment = judging.Judgment
 pub type Kind = distance.Kind
+pub type Margin = loss.Margin
 pub type Model = distance.Model
 pub type Outcome = judging.Outcome
 pub type Pair = judging.Pair
+pub type Percent = holdout.Percent
 pub type Problem = problem.Problem
+pub type Score = judging.Score
+
+pub type Positive = Int where it >= 1
+
+pub data Options {
+  // How much farther apart training tries to put each farther pair: 0.2 is 20% farther.
+  margin: Margin = 0.2,
+  // The share of the distinct comparisons that's held back from training.
+  held_back_percent: Percent = 25,
+  // The projection has this many axes, or one for each feature if that's fewer.
+  max_axes: Positive = 4,
+  // The most steps to take in each of training's three stages.
+  max_steps: Positive = 100,
+  // Decides which judgments are held back, and where the projection starts.
+  seed: Int = 0,
+}
+
+// A distance that was considered, and how it did on the two sets of judgments.
+pub data Candidate { distance: Distance, training: Score, held_back: Score }
+
+pub type Report {
+  // The candidate that did best on the held-back judgments, exactly as it was tested.
+  pub readonly distance: Distance,
+  // How many of all the judgments it satisfies.
+  pub readonly score: Score,
+  // Plain distance, the learned weights and the learned projection, in that order.
+  pub readonly candidates: [Candidate; 3],
+  // The positions of the judgments that training didn't see.
+  pub readonly held_back: List<Int>,
+}
+
+// Learns both weights and a projection, and tests them against plain distance on judgments that it
+// held back. The same arguments always give the same report.
+pub fn learn(records: [List<F64>], judgments: [Judgment], options: Options = Options {}) -> Report
+    fails Problem {
+  // The count is exact for the distance that's returned.
+  claim if succeeds {
+    result.score.satisfied == satisfied_count(result.distance, records, judgments)
+      and result.score.total == judgments.size
+  }
+
+  // Plain distance is kept unless a learned one does better on the held-back judgments.
+  claim if succeeds and result.distance.model is not :plain {
+    result.held_back_count(result.distance, records, judgments)
+      > result.held_back_count(Distance.plain(records[0].size), records, judgments)
+  }
+
+  // Each candidate's held-back count is exact, and none beats the one that was chosen.
+  claim if succeeds {
+    every other in result.candidates {
+      other.held_back.satisfied == result.held_back_count(other.distance, records, judgments)
+        and other.held_back.satisfied <= result.held_back_count(result.distance, records, judgments)
+    }
+  }
+
+  feature_count = records.first()?.size else fail :no_records
+  judging.check(records, feature_count, judgments)
+
+  numbering = pairs.number(records, judgments)
+  is_held_back = holdout.choose(numbering.comparisons, options.held_back_percent, options.seed)
+  positions = List.filled_by(judgments.size, i => Int(i))
+  held_back = positions.filter(i => is_held_back[i])
+  training = picked(judgments, positions.filter(i => not is_held_back[i]))
+
+  candidates =
+    try_candidates(records, feature_count, training, picked(judgments, held_back), options)
+  chosen = best(candidates).distance
+  Report {
+    distance: chosen,
+    score: judging.score(chosen, records, judgments),
+    candidates,
+    held_back,
+  }
+}
+
+// Counts the judgments that a distance satisfies, such as new ones for a distance that was saved.
+pub fn score(metric: Distance, records: [List<F64>], judgments: [Judgment]) -> Score fails Problem {
+  judging.score(metric, records, judgments)
+}
+
+fn picked(judgments: [Judgment], positions: [Int]) -> List<Judgment> {
+  positions.map(i => judgments[i])
+}
+
+fn try_candidates(
+  records: [List<F64>],
+  feature_count: Size,
+  training: [Judgment],
+  held_back: [Judgment],
+  options: Options,
+) -> [Candidate; 3] fails Problem {
+  prepared = Examples.of(records, feature_count, training)
+  stages = loss.stages(options.margin)
+  weighted = weights.fit(prepared, stages, options.max_steps)
+  projected = projection.fit(prepared, stages, options.max_steps, options.max_axes, options.seed)
+  [
+    assess(Distance.plain(feature_count), records, training, held_back),
+    assess(weighted, records, training, held_back),
+    assess(projected, records, training, held_back),
+  ]
+}
+
+fn assess(
+  metric: Distance,
+  records: [List<F64>],
+  training: [Judgment],
+  held_back: [Judgment],
+) -> Candidate fails Problem {
+  Candidate {
+    distance: metric,
+    training: score(metric, records, training),
+    held_back: score(metric, records, held_back),
+  }
+}
+
+// A tie goes to the earlier candidate, which is the simpler.
+fn best(candidates: [Candidate; 3]) -> Candidate {
+  var leader = candidates[0]
+  for candidate in candidates {
+    if candidate.held_back.satisfied > leader.held_back.satisfied { leader = candidate }
+  }
+
+  leader
+}
+
+spec fn Report.held_back_count(
+  self,
+  metric: Distance,
+  records: [List<F64>],
+  judgments: [Judgment],
+) -> Int {
+  satisfied_count(metric, records, @held_back.filter_map(i => judgments.get(i)))
+}

@@ -62,3 +62,24 @@ pub fn evaluate(metric: Distance, records: [List<F64>], judgments: [Judgment]) -
 
   outcomes
 }
+
+// How many of some judgments a distance satisfies.
+pub data Score { satisfied: Size, total: Size }
+
+pub Score is Shown {
+  fn text(self) -> Text { "{@satisfied} of {@total}" }
+}
+
+pub fn score(metric: Distance, records: [List<F64>], judgments: [Judgment]) -> Score fails Problem {
+  claim if succeeds {
+    result.total == judgments.size
+      and result.satisfied == satisfied_count(metric, records, judgments)
+  }
+
+  outcomes = evaluate(metric, records, judgments)
+  Score { satisfied: outcomes.count(outcome => outcome.is_satisfied()), total: outcomes.size }
+}
+
+pub spec fn satisfied_count(metric: Distance, records: [List<F64>], judgments: [Judgment]) -> Int {
+  judgments.count(judgment => satisfies(metric, records, judgment))
+}

@@ -1,9 +1,10 @@
-// The reasons that the package refuses a call. Every number is a position, counted from 0.
+// The reasons that the package refuses a call. Positions are counted from 0.
 
 pub type Problem =
   | wrong_size(expected: Int, found: Int)
   | not_finite(feature: Int)
   | out_of_range
+  | no_records
   | bad_record(record: Int, feature_count: Int)
   | no_such_record(judgment: Int, record: Int)
 
@@ -12,7 +13,8 @@ pub Problem is Shown {
     match self {
       :wrong_size(expected, found) => "expected {expected} features, but found {found}"
       :not_finite(feature) => "feature {feature} isn't a finite number"
-      :out_of_range => "the answer is too large for a 64-bit float, so rescale the features"
+      :out_of_range => "a result doesn't fit in a 64-bit float, so rescale the features"
+      :no_records => "there are no records to learn from"
       :bad_record(record, count) =>
         "record {record} isn't a list of {count.with_noun("finite number", "finite numbers")}"
       :no_such_record(judgment, record) =>

@@ -1,0 +1,85 @@
+import similar { Distance, Judgment, Options }
+
+import ../training/simulated
+
+fn weighted_judge() -> Distance { Distance.weighted([1.0, 0.0, 0.0, 0.0]) }
+
+test "it chooses the kind of distance that the judge went by" {
+  truth = each(Distance.plain(4), weighted_judge(), Distance.projected(4, [[1.0, -1.0, 0.5, 0.0]]))
+  records = simulated.records(50, 4, 0)
+  report = similar.learn(records, simulated.judgments(truth, records, 300, 0))
+  expect report.distance.kind() == truth.kind()
+  expect simulated.agreement(report.distance, truth) >= 97
+}
+
+test "a tie keeps plain distance" {
+  records = simulated.records(20, 1, 0)
+  report = similar.learn(records, simulated.judgments(Distance.plain(1), records, 40, 0))
+  expect report.candidates.all(each => each.held_back.satisfied == report.held_back.size)
+  expect report.distance == Distance.plain(1)
+}
+
+test "with nothing to hold back, plain distance is kept even though it's wrong" {
+  report = similar.learn([[0.0, 0.0], [1.0, 9.0], [2.0, 1.0]], [Judgment.triplet(0, 1, 2)])
+  expect report.candidates[1].training.satisfied == 1
+  expect report.distance.kind() == :plain and "{report.score}" == "0 of 1"
+}
+
+test "nothing is learned from the held-back judgments, or from records that only they name" {
+  var records = simulated.records(120, 4, 0)
+  var judgments = List.filled_by(40, i => Judgment.triplet(3 * i, 3 * i + 1, 3 * i + 2))
+  options = Options { seed: each(0..3) }
+  before = similar.learn(records, judgments, options)
+  for i in before.held_back {
+    judgments[i] = simulated.reversed(judgments[i])
+    records[3 * i][0] += 1000.0
+  }
+
+  after = similar.learn(records, judgments, options)
+  expect after.held_back == before.held_back and after.held_back.size == 10
+  expect after.candidates.map(each => each.distance) == before.candidates.map(each => each.distance)
+}
+
+test "bad input is refused" {
+  expect similar.learn([], []) fails :no_records
+  expect similar.learn([[1.0], [1.0, 2.0]], []) fails :bad_record(1, 1)
+  expect similar.learn([[1.0], [F64.nan()]], []) fails :bad_record(1, 1)
+  expect similar.learn([[1.0], [2.0]], [Judgment.triplet(0, 1, 2)]) fails :no_such_record(0, 2)
+  expect similar.learn([[1e308], [0.0], [-1e308]], [Judgment.triplet(0, 1, 2)]) fails :out_of_range
+}
+
+test "with nothing to learn from, plain distance is kept" {
+  records = List.filled(3, List.filled(each(0, 2), 1.0))
+  judgments = [Judgment.triplet(0, 1, 2), Judgment.triplet(1, 2, 0)]
+  report = similar.learn(records, judgments[..each(0, 2)])
+  expect report.distance.kind() == :plain and report.score.satisfied == 0
+}
+
+type Position = Int where 0 <= it < 5
+
+test "any judgments at all get a report that a recount agrees with" (
+  values: [[i8; 3]; 5],
+  exponents: [i8; 3],
+  drawn: List<[Position; 4]>,
+  margin: similar.Margin,
+  held_back_percent: similar.Percent,
+  seed: Int,
+) {
+  records = values.map(row => List.filled_by(3, i => F64(row[i]).ldexp(6 * Int(exponents[i]))))
+  judgments = drawn.map(at => Judgment { closer: (at[0], at[1]), farther: (at[2], at[3]) })
+  report = similar.learn(records, judgments, Options { margin, held_back_percent, seed })
+
+  var satisfied = 0
+  for at in drawn {
+    closer = report.distance.between(records[at[0]], records[at[1]])
+    if closer < report.distance.between(records[at[2]], records[at[3]]) { satisfied += 1 }
+  }
+
+  expect report.score == similar.Score { satisfied, total: drawn.size }
+  for candidate in report.candidates {
+    expect candidate.training.total + candidate.held_back.total == drawn.size
+    if candidate.distance == report.distance {
+      expect candidate.training.satisfied + candidate.held_back.satisfied == satisfied
+    }
+  }
+}
