@@ -9,8 +9,10 @@
 
 pub module
 
+import ./core/contradictions { Contradictions }
 import ./core/distance
-import ./core/judging { satisfied_count }
+import ./core/findings
+import ./core/judging { satisfied_count, satisfies }
 import ./core/pairs
 import ./core/problem
 import ./training/examples { Examples }
@@ -20,6 +22,7 @@ import ./training/projection
 import ./training/weights
 
 pub type Distance = distance.Distance
+pub type Finding = findings.Finding
 pub type Judgment = judging.Judgment
 pub type Kind = distance.Kind
 pub type Margin = loss.Margin
@@ -28,6 +31,7 @@ pub type Outcome = judging.Outcome
 pub type Pair = judging.Pair
 pub type Percent = holdout.Percent
 pub type Problem = problem.Problem
+pub type Reason = findings.Reason
 pub type Score = judging.Score
 
 pub type Positive = Int where it >= 1
@@ -57,6 +61,16 @@ pub type Report {
   pub readonly candidates: [Candidate; 3],
   // The positions of the judgments that training didn't see.
   pub readonly held_back: List<Int>,
+  // The contradictory and the unexplained judgments, furthest from being satisfied first.
+  pub readonly unreconciled: List<Finding>,
+  contradictions: Contradictions,
+}
+
+// Returns a smallest set of judgments that contradict each other and include this one, which comes
+// first. Each one's farther pair is the next one's closer pair. It's none if there's no such set.
+pub fn Report.contradiction_with(self, judgment: Int) -> List<Int>? {
+  if not (0 <= judgment < @score.total) { return none }
+  @contradictions.smallest_with(judgment)
 }
 
 // Learns both weights and a projection, and tests them against plain distance on judgments that it
@@ -83,6 +97,23 @@ pub fn learn(records: [List<F64>], judgments: [Judgment], options: Options = Opt
     }
   }
 
+  // Every judgment that the distance doesn't satisfy is listed.
+  claim if succeeds {
+    every i, judgment in judgments {
+      satisfies(result.distance, records, judgment)
+        or result.unreconciled.any(finding => finding.judgment == i)
+    }
+  }
+
+  // No satisfied judgment is called unexplained.
+  claim if succeeds {
+    every finding in result.unreconciled {
+      if finding.reason == :unexplained {
+        not satisfies(result.distance, records, judgments[finding.judgment])
+      }
+    }
+  }
+
   feature_count = records.first()?.size else fail :no_records
   judging.check(records, feature_count, judgments)
 
@@ -95,11 +126,14 @@ pub fn learn(records: [List<F64>], judgments: [Judgment], options: Options = Opt
   candidates =
     try_candidates(records, feature_count, training, picked(judgments, held_back), options)
   chosen = best(candidates).distance
+  contradictory = Contradictions.find(numbering)
   Report {
     distance: chosen,
     score: judging.score(chosen, records, judgments),
     candidates,
     held_back,
+    unreconciled: findings.list(judging.evaluate(chosen, records, judgments), contradictory),
+    contradictions: contradictory,
   }
 }
 

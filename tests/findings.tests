@@ -1,0 +1,32 @@
+import similar { Distance, Judgment }
+
+import ../training/simulated
+
+test "both sides of a contradiction are listed with the unexplained, worst first" {
+  report = similar.learn(
+    [[0.0], [1.0], [2.0], [10.0]],
+    [
+      Judgment.triplet(0, 1, 2),
+      Judgment.triplet(0, 2, 1),  // The opposite of the first.
+      Judgment.triplet(3, 2, 0),
+      Judgment.triplet(1, 3, 2),  // Badly wrong, but nothing else says so.
+      Judgment.triplet(3, 3, 3),  // Zero is less than zero.
+    ],
+  )
+
+  expect report.unreconciled.map(each => "{each.judgment} {each.reason}").join(", ")
+    == "3 unexplained, 1 contradictory, 4 contradictory, 0 contradictory"
+  expect report.unreconciled[0].outcome == similar.Outcome { closer: 9.0, farther: 1.0 }
+  expect report.score.satisfied == 2
+  expect report.contradiction_with(1) is some(cycle) and cycle == [1, 0]
+  expect report.contradiction_with(each(-1, 2, 3, 5)) is none
+}
+
+test "a judge's slips are at the top of the list" {
+  truth = Distance.weighted([1.0, 0.0, 0.0])
+  records = simulated.records(60, 3, 0)
+  var judgments = simulated.judgments(truth, records, 200, 0)
+  for slip in [5, 50, 150] { judgments[slip] = simulated.reversed(judgments[slip]) }
+  listed = similar.learn(records, judgments).unreconciled.map(each => Int(each.judgment))
+  expect listed[..3].sorted() == [5, 50, 150]
+}
