@@ -12,6 +12,7 @@ pub module
 import ./core/contradictions { Contradictions }
 import ./core/distance
 import ./core/findings
+import ./core/influence
 import ./core/judging { satisfied_count, satisfies }
 import ./core/pairs
 import ./core/problem
@@ -23,6 +24,7 @@ import ./training/weights
 
 pub type Distance = distance.Distance
 pub type Finding = findings.Finding
+pub type Influence = influence.Influence
 pub type Judgment = judging.Judgment
 pub type Kind = distance.Kind
 pub type Margin = loss.Margin
@@ -61,6 +63,8 @@ pub type Report {
   pub readonly candidates: [Candidate; 3],
   // The positions of the judgments that training didn't see.
   pub readonly held_back: List<Int>,
+  // Every feature, most influential first.
+  pub readonly features: List<Influence>,
   // The contradictory and the unexplained judgments, furthest from being satisfied first.
   pub readonly unreconciled: List<Finding>,
   contradictions: Contradictions,
@@ -132,6 +136,7 @@ pub fn learn(records: [List<F64>], judgments: [Judgment], options: Options = Opt
     score: judging.score(chosen, records, judgments),
     candidates,
     held_back,
+    features: influence.rank(chosen, records, judgments),
     unreconciled: findings.list(judging.evaluate(chosen, records, judgments), contradictory),
     contradictions: contradictory,
   }
