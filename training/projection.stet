@@ -5,6 +5,7 @@ import random
 
 import ../core/distance { Distance }
 import ../core/problem { Problem }
+import ../core/vector
 import ./examples { Example, Examples }
 import ./loss { Loss }
 import ./minimize { Slope }
@@ -19,9 +20,7 @@ pub fn fit(
   width = examples.feature_count()
   axis_count = min(max_axes, width)
 
-  // The matrix holds each axis in turn. Axes that started alike would stay alike.
-  var rng = random.new(seed)
-  var matrix = List.filled_by(axis_count * width, _ => rng.float() - 0.5)
+  var matrix = random_axes(examples, axis_count, seed)  // It holds each axis in turn.
   for stage in stages {
     matrix =
       minimize.descend(matrix, max_steps, point => slope(point, axis_count, examples.items, stage))
@@ -33,6 +32,34 @@ pub fn fit(
   }
 
   Distance.projected(width, axes)
+}
+
+// Each axis starts as a random mix of the examples. Training can't change a direction in which no
+// example differs, so random coefficients would leave noise there for good. The axes are made
+// orthonormal, or correlated features would point them all the same way.
+fn random_axes(examples: Examples, axis_count: Size, seed: Int) -> List<F64> {
+  width = examples.feature_count()
+  var rng = random.new(seed), matrix = List<F64>()
+  for count in 0..axis_count {
+    var axis = List.filled(width, 0.0)
+    for example in examples.items {
+      add_scaled(edit axis, rng.float() - 0.5, example.closer)
+      add_scaled(edit axis, rng.float() - 0.5, example.farther)
+    }
+
+    whole = vector.length(axis)
+    for earlier in 0..count {
+      other = matrix.chunk(earlier, width)
+      overlap = math.dot(axis, other)
+      add_scaled(edit axis, -overlap, other)
+    }
+
+    // If only rounding error remains, the examples have no more directions.
+    rest = vector.length(axis)
+    matrix.append(axis.map(x => if rest > 1e-9 * whole { x / rest } else { 0.0 }))
+  }
+
+  matrix
 }
 
 fn slope(matrix: [F64], axis_count: Size, examples: [Example], stage: Loss) -> Slope {
