@@ -16,3 +16,14 @@
 5. Nothing is learned from a judgment that was held back.
 6. Every judgment that the distance gets wrong is listed, and none is called contradictory unless
    it really is.
+
+## Other rules that a user would notice
+- If the weights and the projection tie on the held-back judgments, the weights are chosen.
+- The winner isn't trained again on the held-back judgments, so its scores describe it exactly.
+- Records with equal values count as one record, in contradictions and in what's held back.
+- Repeated and reversed answers to one comparison are held back together. Each still counts in the
+  scores, and as a vote in training, even if it's contradictory.
+- The number of held-back comparisons is rounded up, but one is always left for training. So with
+  fewer than two, nothing is held back and plain distance is kept.
+- A feature that never differs within a training pair gets a weight of zero.
+- Every record has to be well formed, even if no judgment names it.
