@@ -20,7 +20,7 @@ pub data Slope { value: F64, gradient: List<F64> }
 data Step { move: List<F64>, turn: List<F64>, curvature: F64 }
 
 // Returns a point that's no worse than `start`, and is a local minimum if the steps sufficed.
-pub fn descend(take start: List<F64>, max_steps: Size, function: fn([F64]) -> Slope) -> List<F64> {
+pub fn descend(take start: List<F64>, max_steps: Int, function: fn([F64]) -> Slope) -> List<F64> {
   var point = start, history = List<Step>()
   var slope = function(point)
   for _ in 0..max_steps {

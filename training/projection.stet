@@ -10,13 +10,8 @@ import ./examples { Example, Examples }
 import ./loss { Loss }
 import ./minimize { Slope }
 
-pub fn fit(
-  examples: Examples,
-  stages: [Loss],
-  max_steps: Size,
-  max_axes: Size,
-  seed: Int,
-) -> Distance fails Problem {
+pub fn fit(examples: Examples, stages: [Loss], max_steps: Int, max_axes: Int, seed: Int) -> Distance
+    fails Problem {
   width = examples.feature_count()
   axis_count = min(max_axes, width)
 

@@ -8,7 +8,7 @@ import ./examples { Example, Examples }
 import ./loss { Loss }
 import ./minimize { Slope }
 
-pub fn fit(examples: Examples, stages: [Loss], max_steps: Size) -> Distance fails Problem {
+pub fn fit(examples: Examples, stages: [Loss], max_steps: Int) -> Distance fails Problem {
   var weights = List.filled(examples.feature_count(), 1.0)
   for stage in stages {
     weights =
