@@ -19,3 +19,10 @@ test "it doesn't step to where the function is undefined" {
 
   expect (found[0] - 0.1).abs() < 1e-3
 }
+
+test "it takes no more steps than it's allowed" {
+  // On a straight slope, each step has a length of 1.
+  max_steps = each(0, 1, 3, 150)
+  expect descend([0.0], max_steps, point => Slope { value: -point[0], gradient: [-1.0] })
+    == [F64(max_steps)]
+}
