@@ -13,7 +13,7 @@ import ./core/contradictions { Contradictions }
 import ./core/distance
 import ./core/findings
 import ./core/influence
-import ./core/judging { satisfied_count, satisfies }
+import ./core/judging { is_outcome_of, satisfied_count, satisfies }
 import ./core/pairs
 import ./core/problem
 import ./training/examples { Examples }
@@ -116,6 +116,19 @@ pub fn learn(records: [List<F64>], judgments: [Judgment], options: Options = Opt
         not satisfies(result.distance, records, judgments[finding.judgment])
       }
     }
+  }
+
+  // Each finding is of a real judgment, and has the distances that `between` gives for its pairs.
+  claim if succeeds {
+    every finding in result.unreconciled {
+      finding.judgment < judgments.size
+        and is_outcome_of(result.distance, records, judgments[finding.judgment], finding.outcome)
+    }
+  }
+
+  // No judgment is listed twice.
+  claim if succeeds {
+    result.unreconciled.all_distinct(finding => finding.judgment)
   }
 
   feature_count = records.first()?.size else fail :no_records

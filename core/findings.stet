@@ -18,8 +18,11 @@ pub fn list(outcomes: [Outcome], contradictory: Contradictions) -> List<Finding>
 
   claim every finding in result {
     finding.judgment < outcomes.size
+      and identical(finding.outcome, outcomes[finding.judgment])
       and (finding.reason == :contradictory or not outcomes[finding.judgment].is_satisfied())
   }
+
+  claim result.all_distinct(finding => finding.judgment)
 
   var found = List<Finding>()
   for judgment, outcome in outcomes {

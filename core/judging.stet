@@ -43,12 +43,29 @@ pub spec fn satisfies(metric: Distance, records: [List<F64>], judgment: Judgment
   (metric.between(a, b) < metric.between(c, d)) catch _ { false }
 }
 
+// Whether an outcome has the two numbers that a caller would get by measuring.
+pub spec fn is_outcome_of(
+  metric: Distance,
+  records: [List<F64>],
+  judgment: Judgment,
+  outcome: Outcome,
+) -> Bool {
+  a = records.get(judgment.closer.0) else return false
+  b = records.get(judgment.closer.1) else return false
+  c = records.get(judgment.farther.0) else return false
+  d = records.get(judgment.farther.1) else return false
+  (outcome.closer == metric.between(a, b) and outcome.farther == metric.between(c, d)) catch _ {
+    false
+  }
+}
+
 // Returns the outcome of each judgment, in order.
 pub fn evaluate(metric: Distance, records: [List<F64>], judgments: [Judgment]) -> List<Outcome>
     fails Problem {
   claim if succeeds {
     result.size == judgments.size and every i, judgment in judgments {
       result[i].is_satisfied() == satisfies(metric, records, judgment)
+        and is_outcome_of(metric, records, judgment, result[i])
     }
   }
 
