@@ -101,6 +101,22 @@ pub fn learn(records: [List<F64>], judgments: [Judgment], options: Options = Opt
     }
   }
 
+  // The candidates are plain distance, the weights and the projection, in that order.
+  claim if succeeds {
+    identical(result.candidates[0].distance, Distance.plain(records[0].size))
+      and result.candidates[1].distance.model is :weights(_)
+      and result.candidates[2].distance.model is :projection(_)
+  }
+
+  // The distance is one of the candidates, and it did better than each simpler one.
+  claim if succeeds {
+    any i, winner in result.candidates {
+      identical(winner.distance, result.distance) and every simpler in 0..i {
+        result.candidates[simpler].held_back.satisfied < winner.held_back.satisfied
+      }
+    }
+  }
+
   // Every judgment that the distance doesn't satisfy is listed.
   claim if succeeds {
     every i, judgment in judgments {
@@ -161,6 +177,8 @@ pub fn score(metric: Distance, records: [List<F64>], judgments: [Judgment]) -> S
 }
 
 fn picked(judgments: [Judgment], positions: [Int]) -> List<Judgment> {
+  claim result == positions.filter_map(i => judgments.get(i))
+
   positions.map(i => judgments[i])
 }
 
@@ -171,6 +189,18 @@ fn try_candidates(
   held_back: [Judgment],
   options: Options,
 ) -> [Candidate; 3] fails Problem {
+  claim if succeeds {
+    every candidate in result {
+      candidate.held_back.satisfied == satisfied_count(candidate.distance, records, held_back)
+    }
+  }
+
+  claim if succeeds {
+    identical(result[0].distance, Distance.plain(feature_count))
+      and result[1].distance.model is :weights(_)
+      and result[2].distance.model is :projection(_)
+  }
+
   prepared = Examples.of(records, feature_count, training)
   stages = loss.stages(options.margin)
   weighted = weights.fit(prepared, stages, options.max_steps)

@@ -12,6 +12,8 @@ import ./minimize { Slope }
 
 pub fn fit(examples: Examples, stages: [Loss], max_steps: Int, max_axes: Int, seed: Int) -> Distance
     fails Problem {
+  claim if succeeds { result.model is :projection(_) }
+
   width = examples.feature_count()
   axis_count = min(max_axes, width)
 

@@ -9,6 +9,8 @@ import ./loss { Loss }
 import ./minimize { Slope }
 
 pub fn fit(examples: Examples, stages: [Loss], max_steps: Int) -> Distance fails Problem {
+  claim if succeeds { result.model is :weights(_) }
+
   var weights = List.filled(examples.feature_count(), 1.0)
   for stage in stages {
     weights =
