@@ -93,6 +93,28 @@ pub fn learn(records: [List<F64>], judgments: [Judgment], options: Options = Opt
       > result.held_back_count(Distance.plain(records[0].size), records, judgments)
   }
 
+  // The held-back positions are real and ascending, so no judgment is counted twice.
+  claim if succeeds {
+    (every i in result.held_back { 0 <= i < judgments.size })
+      and result.held_back.strictly_sorted((a, b) => a < b)
+  }
+
+  // The candidates are what training makes of exactly the judgments that weren't held back.
+  claim if succeeds {
+    trained = train(records, records[0].size, result.not_held_back(judgments), options)
+    every i, candidate in result.candidates { identical(candidate.distance, trained[i]) }
+  }
+
+  // Each candidate's training count is exact, and so are its two totals.
+  claim if succeeds {
+    every candidate in result.candidates {
+      candidate.training.satisfied
+          == satisfied_count(candidate.distance, records, result.not_held_back(judgments))
+        and candidate.held_back.total == result.held_back.size
+        and candidate.training.total == judgments.size - result.held_back.size
+    }
+  }
+
   // Each candidate's held-back count is exact, and none beats the one that was chosen.
   claim if succeeds {
     every other in result.candidates {
@@ -152,12 +174,16 @@ pub fn learn(records: [List<F64>], judgments: [Judgment], options: Options = Opt
 
   numbering = pairs.number(records, judgments)
   is_held_back = holdout.choose(numbering.comparisons, options.held_back_percent, options.seed)
-  positions = List.filled_by(judgments.size, i => Int(i))
-  held_back = positions.filter(i => is_held_back[i])
-  training = picked(judgments, positions.filter(i => not is_held_back[i]))
+  (held_back, others) = split(is_held_back)
+  training = picked(judgments, others)
+  testing = picked(judgments, held_back)
 
-  candidates =
-    try_candidates(records, feature_count, training, picked(judgments, held_back), options)
+  [plain, weighted, projected] = train(records, feature_count, training, options)
+  candidates = [
+    assess(plain, records, training, testing),
+    assess(weighted, records, training, testing),
+    assess(projected, records, training, testing),
+  ]
   chosen = best(candidates).distance
   contradictory = Contradictions.find(numbering)
   Report {
@@ -176,39 +202,45 @@ pub fn score(metric: Distance, records: [List<F64>], judgments: [Judgment]) -> S
   judging.score(metric, records, judgments)
 }
 
+// Returns the positions of the judgments that are held back, and of the others.
+fn split(is_held_back: [Bool]) -> (List<Int>, List<Int>) {
+  claim every i in result.0 { 0 <= i < is_held_back.size }
+  claim every i, is_held in is_held_back { result.0.has(i) == is_held }
+  claim result.0.strictly_sorted((a, b) => a < b)
+  claim result.1 == range_list(0, is_held_back.size).filter(i => not result.0.has(i))
+  claim result.0.size + result.1.size == is_held_back.size
+
+  positions = List.filled_by(is_held_back.size, i => Int(i))
+  prove positions == range_list(0, is_held_back.size)
+  (positions.filter(i => is_held_back[i]), positions.filter(i => not is_held_back[i]))
+}
+
 fn picked(judgments: [Judgment], positions: [Int]) -> List<Judgment> {
   claim result == positions.filter_map(i => judgments.get(i))
+  claim result.size == positions.size
 
   positions.map(i => judgments[i])
 }
 
-fn try_candidates(
+// Returns the candidates' distances. It's never given the held-back judgments.
+fn train(
   records: [List<F64>],
   feature_count: Size,
   training: [Judgment],
-  held_back: [Judgment],
   options: Options,
-) -> [Candidate; 3] fails Problem {
+) -> [Distance; 3] fails Problem {
   claim if succeeds {
-    every candidate in result {
-      candidate.held_back.satisfied == satisfied_count(candidate.distance, records, held_back)
-    }
-  }
-
-  claim if succeeds {
-    identical(result[0].distance, Distance.plain(feature_count))
-      and result[1].distance.model is :weights(_)
-      and result[2].distance.model is :projection(_)
+    identical(result[0], Distance.plain(feature_count))
+      and result[1].model is :weights(_)
+      and result[2].model is :projection(_)
   }
 
   prepared = Examples.of(records, feature_count, training)
   stages = loss.stages(options.margin)
-  weighted = weights.fit(prepared, stages, options.max_steps)
-  projected = projection.fit(prepared, stages, options.max_steps, options.max_axes, options.seed)
   [
-    assess(Distance.plain(feature_count), records, training, held_back),
-    assess(weighted, records, training, held_back),
-    assess(projected, records, training, held_back),
+    Distance.plain(feature_count),
+    weights.fit(prepared, stages, options.max_steps),
+    projection.fit(prepared, stages, options.max_steps, options.max_axes, options.seed),
   ]
 }
 
@@ -242,4 +274,8 @@ spec fn Report.held_back_count(
   judgments: [Judgment],
 ) -> Int {
   satisfied_count(metric, records, @held_back.filter_map(i => judgments.get(i)))
+}
+
+spec fn Report.not_held_back(self, judgments: [Judgment]) -> [Judgment] {
+  range_list(0, judgments.size).filter(i => not @held_back.has(i)).filter_map(i => judgments.get(i))
 }
