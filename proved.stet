@@ -1,8 +1,11 @@
-// The laws of a distance that take more than one call to state. This file is only here for its
-// proofs. Each holds for every Distance, whether it was learned, built by hand or loaded.
+// The laws that take more than one call to state. This file is only here for its proofs. Those of a
+// distance hold for every Distance, whether it was learned, built by hand or loaded.
 
 import ./core/distance { Distance }
+import ./core/judging { Judgment }
 import ./core/vector
+import ./similar { Options, Report }
+import ./training/examples { has_same_records }
 
 // Either both directions are refused, or both give the same number.
 pub fn is_symmetric(metric: Distance, a: [F64], b: [F64]) -> Bool {
@@ -23,4 +26,58 @@ pub fn distance_to_itself(metric: Distance, record: [F64]) -> F64 {
   }
 
   metric.between(record, record)
+}
+
+// Nothing is learned from the held-back judgments, or from the records that only they name. Change
+// those in any way, and if the same positions are held back, the candidates are the same.
+pub proof fn held_back_is_ignored(first: Input, second: Input, options: Options) {
+  claim if similar.learn(first.records, first.judgments, options) returns a {
+    if similar.learn(second.records, second.judgments, options) returns b {
+      if a.held_back == b.held_back and differ_only_at(a.held_back, first, second) {
+        every i, candidate in a.candidates {
+          identical(candidate.distance, b.candidates[i].distance)
+        }
+      }
+    }
+  }
+
+  if similar.learn(first.records, first.judgments, options) returns a {
+    if similar.learn(second.records, second.judgments, options) returns b {
+      if a.held_back == b.held_back and differ_only_at(a.held_back, first, second) {
+        training = a.not_held_back(first.judgments)
+        same_training(a, b, first, second)
+        examples.unnamed_records_are_ignored(
+          first.records,
+          second.records,
+          first.records[0].size,
+          training,
+        )
+      }
+    }
+  }
+}
+
+pub data Input { records: List<List<F64>>, judgments: List<Judgment> }
+
+// Whether two inputs have the same shape, and agree on each judgment that isn't at one of these
+// positions, and on the records that it names.
+spec fn differ_only_at(positions: [Int], first: Input, second: Input) -> Bool {
+  first.records.size > 0
+    and second.records.size > 0
+    and first.records[0].size == second.records[0].size
+    and first.judgments.size == second.judgments.size
+    and every i, judgment in first.judgments {
+      positions.has(i)
+        or (judgment == second.judgments[i]
+          and has_same_records(judgment, first.records, second.records))
+    }
+}
+
+proof fn same_training(a: Report, b: Report, first: Input, second: Input) {
+  require a.held_back == b.held_back, differ_only_at(a.held_back, first, second)
+
+  claim a.not_held_back(first.judgments) == b.not_held_back(second.judgments)
+  claim every judgment in a.not_held_back(first.judgments) {
+    has_same_records(judgment, first.records, second.records)
+  }
 }

@@ -276,6 +276,6 @@ spec fn Report.held_back_count(
   satisfied_count(metric, records, @held_back.filter_map(i => judgments.get(i)))
 }
 
-spec fn Report.not_held_back(self, judgments: [Judgment]) -> [Judgment] {
+internal spec fn Report.not_held_back(self, judgments: [Judgment]) -> [Judgment] {
   range_list(0, judgments.size).filter(i => not @held_back.has(i)).filter_map(i => judgments.get(i))
 }

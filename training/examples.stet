@@ -24,6 +24,27 @@ pub fn Examples.of(records: [List<F64>], feature_count: Size, judgments: [Judgme
   Examples { units, items }
 }
 
+// Whether two lists have the same records at the four positions that a judgment names.
+pub spec fn has_same_records(judgment: Judgment, first: [List<F64>], second: [List<F64>]) -> Bool {
+  identical(first.get(judgment.closer.0), second.get(judgment.closer.0))
+    and identical(first.get(judgment.closer.1), second.get(judgment.closer.1))
+    and identical(first.get(judgment.farther.0), second.get(judgment.farther.0))
+    and identical(first.get(judgment.farther.1), second.get(judgment.farther.1))
+}
+
+pub proof fn unnamed_records_are_ignored(
+  first: [List<F64>],
+  second: [List<F64>],
+  feature_count: Size,
+  judgments: [Judgment],
+) {
+  require every judgment in judgments { has_same_records(judgment, first, second) }
+
+  claim if Examples.of(first, feature_count, judgments) returns a {
+    if Examples.of(second, feature_count, judgments) returns b { identical(a, b) }
+  }
+}
+
 // The median isn't thrown by an outlier, and leaving out zeros suits a feature that seldom differs.
 fn typical_difference(examples: [Example], feature: Int) -> F64 {
   var sizes = List<F64>()
