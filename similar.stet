@@ -99,6 +99,15 @@ pub fn learn(records: [List<F64>], judgments: [Judgment], options: Options = Opt
       and result.held_back.strictly_sorted((a, b) => a < b)
   }
 
+  // No repeat or reversal of a held-back judgment is left for training, however it's written.
+  claim if succeeds {
+    every i in result.held_back {
+      every j, judgment in judgments {
+        if pairs.is_same_question(records, judgments[i], judgment) { result.held_back.has(j) }
+      }
+    }
+  }
+
   // The candidates are what training makes of exactly the judgments that weren't held back.
   claim if succeeds {
     trained = train(records, records[0].size, result.not_held_back(judgments), options)

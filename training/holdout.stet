@@ -18,6 +18,11 @@ fn question(comparison: Comparison) -> Question {
 // up, but one is always left to learn from.
 pub fn choose(comparisons: [Comparison], percent: Percent, seed: Int) -> List<Bool> {
   claim result.size == comparisons.size
+  claim every i, a in comparisons {
+    every j, b in comparisons {
+      if a == b or (a.closer == b.farther and a.farther == b.closer) { result[i] == result[j] }
+    }
+  }
 
   questions = Set.of(comparisons.map(question)).keys()
   count = min((questions.size * percent).ceil_div(100), max(questions.size - 1, 0))
