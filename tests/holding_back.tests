@@ -1,0 +1,66 @@
+import similar { Judgment, Options, Percent }
+
+import ../training/simulated
+import ./tangled { Steps }
+
+fn question(judgment: Judgment) -> (Int, Int) {
+  (a, b) = (tangled.name(judgment.closer), tangled.name(judgment.farther))
+  (min(a, b), max(a, b))
+}
+
+test "the right share of the questions is held back, each with all of its answers" (
+  steps: Steps,
+  held_back_percent: Percent,
+  seed: Int,
+) {
+  judgments = tangled.judgments(steps)
+  options = Options { held_back_percent, seed, max_steps: 1 }
+  held_back = similar.learn(tangled.records(), judgments, options).held_back
+  held = Set.of(held_back.map(i => question(judgments[i])))
+  for i, judgment in judgments { expect held_back.has(i) == held.has(question(judgment)) }
+
+  asked = Set.of(judgments.map(question)).size
+  expect held.size == min((asked * held_back_percent + 99) / 100, asked - 1)
+}
+
+test "other answers to the held-back questions change neither the split nor what's learned" (
+  steps: Steps,
+  is_kept: [Bool; 5],
+  held_back_percent: Percent,
+  seed: Int,
+) {
+  var records = tangled.records(), judgments = tangled.judgments(steps)
+  options = Options { held_back_percent, seed, max_steps: 5 }
+  before = similar.learn(records, judgments, options)
+
+  var trained_on = Set<Int>()
+  for i, judgment in copy judgments {
+    if not before.held_back.has(i) {
+      trained_on.extend(
+        [judgment.closer.0, judgment.closer.1, judgment.farther.0, judgment.farther.1].map(
+          at => at % 7
+        )
+      )
+    } else if not is_kept[i % 5] {
+      judgments[i] = simulated.reversed(judgment)
+    }
+  }
+
+  for at, edit record in records {
+    if not trained_on.has(at % 7) { record = record.map(x => 1000.0 * x + 5.0) }
+  }
+
+  after = similar.learn(records, judgments, options)
+  expect after.held_back == before.held_back
+  expect after.candidates.map(each => each.distance) == before.candidates.map(each => each.distance)
+}
+
+test "every answer to a question is a vote, and the majority wins" {
+  // There's only one question, so nothing is held back.
+  first = Judgment.triplet(0, 1, 2)
+  (majority, minority) =
+    each((first, simulated.reversed(first)), (simulated.reversed(first), first))
+  report =
+    similar.learn([[0.0, 0.0], [1.0, 0.0], [0.0, 1.0]], [minority, majority, majority, majority])
+  expect report.candidates[each(1, 2)].training == similar.Score { satisfied: 3, total: 4 }
+}
