@@ -17,3 +17,9 @@ test "a pair at distance zero has no shares" {
   expect ranked(Distance.weighted([0.0, 0.0, 1.0])) == "2: 1.00, 0: 0.00, 1: 0.00"
   expect ranked(Distance.weighted([0.0, 0.0, 0.0])) == "0: 0.00, 1: 0.00, 2: 0.00"
 }
+
+test "an effect that overflows is a failure, even where the features cancel out" {
+  metric = Distance.projected(2, [[1.5e308, -1.5e308]])
+  expect metric.between([0.0, 0.0], [1.0, 1.0]) == 0.0
+  expect rank(metric, [[0.0, 0.0], [1.0, 1.0]], [Judgment.triplet(0, 0, 1)]) fails :out_of_range
+}

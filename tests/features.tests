@@ -10,6 +10,38 @@ test "the judge's feature is ranked first, though another has far larger numbers
   expect top.feature == 2 and top.share > 0.95
 }
 
+test "the shares are the returned distance's, over all of the judged pairs" {
+  truth = each(
+    Distance.plain(4),
+    Distance.weighted([1.0, 0.0, 3.0, 0.0]),
+    Distance.projected(4, [[1.0, -1.0, 0.5, 0.0]]),
+  )
+  records = simulated.records(50, 4, 0)
+  judgments = simulated.judgments(truth, records, 300, 0)
+  report = similar.learn(records, judgments)
+  expect report.distance.kind() == truth.kind()
+
+  // A feature's effect on a pair is the distance that's left when only it differs.
+  var shares = [0.0; 4]
+  for judgment in judgments {
+    for (a, b) in [judgment.closer, judgment.farther] {
+      var squares = [0.0; 4], total = 0.0
+      for feature in 0..4 {
+        var moved = copy records[a]
+        moved[feature] = records[b][feature]
+        squares[feature] = report.distance.between(records[a], moved).powi(2)
+        total += squares[feature]
+      }
+
+      for feature, square in squares { shares[feature] += square / total / 600.0 }
+    }
+  }
+
+  expect report.features.map(each => Int(each.feature))
+    == [0, 1, 2, 3].sorted_by(feature => -shares[feature])
+  expect report.features.all(each => (each.share - shares[each.feature]).abs() < 1e-12)
+}
+
 test "two copies of an irrelevant feature don't look influential by canceling out" {
   seed = each(0..4)
   var records = simulated.records(50, 4, seed)

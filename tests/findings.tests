@@ -1,6 +1,7 @@
 import similar { Distance, Judgment }
 
 import ../training/simulated
+import ./tangled { Steps }
 
 test "both sides of a contradiction are listed with the unexplained, worst first" {
   report = similar.learn(
@@ -20,6 +21,20 @@ test "both sides of a contradiction are listed with the unexplained, worst first
   expect report.score.satisfied == 2
   expect report.contradiction_with(1) is some(cycle) and cycle == [1, 0]
   expect report.contradiction_with(each(-1, 2, 3, 5)) is none
+}
+
+test "findings go by the ratio of their two distances, and a tie is in the middle" (steps: Steps) {
+  options = similar.Options { max_steps: 1 }
+  listed = similar.learn(tangled.records(), tangled.judgments(steps), options).unreconciled
+  ratios = listed.map(each => {
+    if each.outcome.farther == each.outcome.closer {
+      1.0
+    } else {
+      each.outcome.farther / each.outcome.closer
+    }
+  })
+
+  for i in 1..ratios.size { expect ratios[i - 1] <= ratios[i] }
 }
 
 test "a judge's slips are at the top of the list" {
