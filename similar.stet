@@ -13,7 +13,7 @@ import ./core/contradictions { Contradictions }
 import ./core/distance
 import ./core/findings
 import ./core/influence
-import ./core/judging { is_outcome_of, satisfied_count, satisfies }
+import ./core/judging { is_outcome_of, is_well_formed, satisfied_count, satisfies }
 import ./core/pairs
 import ./core/problem
 import ./training/examples { Examples }
@@ -81,6 +81,13 @@ pub fn Report.contradiction_with(self, judgment: Int) -> List<Int>? {
 // held back. The same arguments always give the same report.
 pub fn learn(records: [List<F64>], judgments: [Judgment], options: Options = Options {}) -> Report
     fails Problem {
+  // Bad input is always refused, and good input only if the arithmetic leaves a float's range.
+  claim if records.size > 0 and is_well_formed(records, records[0].size, judgments) {
+    succeeds or fails :out_of_range
+  } else {
+    fails
+  }
+
   // The count is exact for the distance that's returned.
   claim if succeeds {
     result.score.satisfied == satisfied_count(result.distance, records, judgments)
@@ -208,6 +215,17 @@ pub fn learn(records: [List<F64>], judgments: [Judgment], options: Options = Opt
 
 // Counts the judgments that a distance satisfies, such as new ones for a distance that was saved.
 pub fn score(metric: Distance, records: [List<F64>], judgments: [Judgment]) -> Score fails Problem {
+  claim if is_well_formed(records, metric.feature_count, judgments) {
+    succeeds or fails :out_of_range
+  } else {
+    fails
+  }
+
+  claim if succeeds {
+    result.satisfied == satisfied_count(metric, records, judgments)
+      and result.total == judgments.size
+  }
+
   judging.score(metric, records, judgments)
 }
 
@@ -240,9 +258,12 @@ fn train(
 ) -> [Distance; 3] fails Problem {
   claim if succeeds {
     identical(result[0], Distance.plain(feature_count))
+      and result.all(each => each.feature_count == feature_count)
       and result[1].model is :weights(_)
       and result[2].model is :projection(_)
   }
+
+  claim succeeds or fails :out_of_range
 
   prepared = Examples.of(records, feature_count, training)
   stages = loss.stages(options.margin)

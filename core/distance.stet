@@ -50,6 +50,11 @@ pub fn Distance.kind(self) -> Kind {
 // the arithmetic overflows.
 pub fn Distance.between(self, a: [F64], b: [F64]) -> F64 fails Problem {
   claim if succeeds { result >= 0.0 and result.is_finite() }
+  claim if vector.is_valid(a, @feature_count) and vector.is_valid(b, @feature_count) {
+    succeeds or fails :out_of_range
+  } else {
+    fails
+  }
 
   vector.check(a, @feature_count)
   vector.check(b, @feature_count)

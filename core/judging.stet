@@ -21,8 +21,26 @@ pub data Outcome { closer: F64, farther: F64 }
 // A tie doesn't satisfy a judgment.
 pub fn Outcome.is_satisfied(self) -> Bool { @closer < @farther }
 
-// Checks that each record is well formed, and that the judgments only name those records.
+// Whether each record is `feature_count` finite numbers, and the judgments only name those records.
+pub spec fn is_well_formed(
+  records: [List<F64>],
+  feature_count: Int,
+  judgments: [Judgment],
+) -> Bool {
+  (every record in records {
+    record.size == feature_count and every x in record { x.is_finite() }
+  })
+    and every judgment in judgments {
+      0 <= judgment.closer.0 < records.size
+        and 0 <= judgment.closer.1 < records.size
+        and 0 <= judgment.farther.0 < records.size
+        and 0 <= judgment.farther.1 < records.size
+    }
+}
+
 pub fn check(records: [List<F64>], feature_count: Size, judgments: [Judgment]) fails Problem {
+  claim succeeds == is_well_formed(records, feature_count, judgments)
+
   if records.find_where(record => not vector.is_valid(record, feature_count)) is some(position) {
     fail :bad_record(position, feature_count)
   }
@@ -67,6 +85,12 @@ pub fn evaluate(metric: Distance, records: [List<F64>], judgments: [Judgment]) -
       result[i].is_satisfied() == satisfies(metric, records, judgment)
         and is_outcome_of(metric, records, judgment, result[i])
     }
+  }
+
+  claim if is_well_formed(records, metric.feature_count, judgments) {
+    succeeds or fails :out_of_range
+  } else {
+    fails
   }
 
   check(records, metric.feature_count, judgments)

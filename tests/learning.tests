@@ -1,4 +1,4 @@
-import similar { Distance, Judgment, Options }
+import similar { Distance, Judgment, Options, Problem }
 
 import ../training/simulated
 
@@ -46,6 +46,13 @@ test "bad input is refused" {
   expect similar.learn([[1.0], [F64.nan()]], []) fails :bad_record(1, 1)
   expect similar.learn([[1.0], [2.0]], [Judgment.triplet(0, 1, 2)]) fails :no_such_record(0, 2)
   expect similar.learn([[1e308], [0.0], [-1e308]], [Judgment.triplet(0, 1, 2)]) fails :out_of_range
+}
+
+test "a refusal says what's wrong, and where" {
+  expect "{Problem.wrong_size(2, 1)}" == "expected 2 features, but found 1"
+  expect "{Problem.not_finite(3)}" == "feature 3 isn't a finite number"
+  expect "{Problem.bad_record(4, 2)}" == "record 4 isn't a list of 2 finite numbers"
+  expect "{Problem.no_such_record(5, 9)}" == "judgment 5 names record 9, which doesn't exist"
 }
 
 test "with nothing to learn from, plain distance is kept" {

@@ -82,5 +82,7 @@ pub fn Examples.feature_count(self) -> Size { @units.size }
 // Converts coefficients that were fitted to the examples into ones for the caller's records. A
 // feature that never differed gets 0, since nothing says that it matters.
 pub fn Examples.in_original_units(self, coefficients: [F64]) -> List<F64> fails Problem {
+  claim if succeeds { vector.is_valid(result, @feature_count()) } else { fails :out_of_range }
+
   per_unit(coefficients, @units)
 }

@@ -12,7 +12,11 @@ import ./minimize { Slope }
 
 pub fn fit(examples: Examples, stages: [Loss], max_steps: Int, max_axes: Int, seed: Int) -> Distance
     fails Problem {
-  claim if succeeds { result.model is :projection(_) }
+  claim if succeeds {
+    result.model is :projection(_) and result.feature_count == examples.feature_count()
+  }
+
+  claim succeeds or fails :out_of_range
 
   width = examples.feature_count()
   axis_count = min(max_axes, width)
@@ -25,6 +29,8 @@ pub fn fit(examples: Examples, stages: [Loss], max_steps: Int, max_axes: Int, se
 
   var axes = List<List<F64>>()
   for axis in 0..axis_count {
+    invariant axes.all(each => vector.is_valid(each, width))
+
     axes.push(examples.in_original_units(matrix.chunk(axis, width)))
   }
 

@@ -9,7 +9,11 @@ import ./loss { Loss }
 import ./minimize { Slope }
 
 pub fn fit(examples: Examples, stages: [Loss], max_steps: Int) -> Distance fails Problem {
-  claim if succeeds { result.model is :weights(_) }
+  claim if succeeds {
+    result.model is :weights(_) and result.feature_count == examples.feature_count()
+  }
+
+  claim succeeds or fails :out_of_range
 
   var weights = List.filled(examples.feature_count(), 1.0)
   for stage in stages {
