@@ -23,6 +23,7 @@
 - Records with equal values count as one record, in contradictions and in what's held back.
 - Repeated and reversed answers to one comparison are held back together. Each still counts in the
   scores, and as a vote in training, even if it's contradictory.
+- A judgment whose farther pair is of equal records counts in the scores, but has no vote in training.
 - The number of held-back comparisons is rounded up, but one is always left for training. So with
   fewer than two, nothing is held back and plain distance is kept.
 - A feature that never differs within a training pair gets a weight of zero.

@@ -44,7 +44,7 @@ demo/main.stet is a fuller example, with a contradiction and a saved distance. R
 
 With few judgments, a win on the held-back ones can be luck, so look at `candidates`.
 
-A `Distance` has `between(a, b)`, and `transform(record)`, which gives coordinates for a plot or a nearest-neighbor index. Its coefficients are in `model`, and a learned one's overall scale means nothing. Save it with `json.encode`, and load it with `json.decode<similar.Distance>`. `similar.score(distance, records, judgments)` tries it on new judgments.
+A `Distance` has `between(a, b)`, and `transform(record)`, which gives coordinates for a plot or a nearest-neighbor index. Two points are as far apart as `between` says, except for rounding, which grows with their distance from the origin. Its coefficients are in `model`, and a learned one's overall scale means nothing. Save it with `json.encode`, and load it with `json.decode<similar.Distance>`. `similar.score(distance, records, judgments)` tries it on new judgments.
 
 A call fails with a `Problem` if there are no records, a record has the wrong size or a number that isn't finite, a judgment names a missing record, or the arithmetic leaves a float's range.
 
@@ -64,19 +64,23 @@ With 50 features, bench/main.stet took about 2 seconds for 100,000 judgments, an
 
 ## What's proved
 
-These hold for floats as they really round.
+These hold for floats as they really round, and for every call that returns or fails.
 
 - Every distance gives the same answer in both directions, and never a negative, infinite or NaN one. Any well-formed record is accepted and is at zero from itself.
-- The report's `score`, and each candidate's count of satisfied held-back judgments, are what you'd get by counting with `between`.
-- A learned distance is returned only if it satisfies more of the held-back judgments than plain distance does, and no candidate satisfies more of them than the one returned.
-- Every judgment that the distance doesn't satisfy is in `unreconciled`, and no satisfied one is called unexplained.
+- `learn`, `score` and `between` always refuse bad input, and their only failure for good input is `out_of_range`. That this only happens at extreme sizes is tested.
+- The report's `score`, each candidate's two scores, and the result of `similar.score` are what you'd get by counting with `between`.
+- The candidates are plain distance, the weights and the projection. The returned distance is the first of them to satisfy the most held-back judgments, so a learned one has to beat plain distance outright.
+- `held_back` has real positions, ascending and with no repeats. Every repeat or reversal of a held-back judgment is held back too, even if it names copies of the records.
+- Training gets exactly the other judgments. Change the held-back judgments, or the records that only they name, and as long as the same positions are held back, the three candidates' distances are the same to the last bit. Which positions are held back is only tested.
+- Every judgment that the distance doesn't satisfy is in `unreconciled`, none is there twice, and no satisfied one is called unexplained. Each finding's `outcome` is what `between` gives for its two pairs.
 
 ## What's only tested
 
-- That `between` follows its formula, that `learn` accepts good input, and that a saved distance loads unchanged.
+- That `between` follows its formula, that `transform`'s points are that far apart, and that a saved distance loads unchanged.
 - That training recovers simulated judges, even ones who make mistakes. It finds a local optimum, so a better distance may exist.
-- That nothing is learned from the held-back judgments.
-- Which judgments are contradictory, against an exhaustive search of small cases.
-- The features' shares, the training scores, and the order of the lists.
+- That each option has its effect, that the right share is held back, and that the answers given don't affect which.
+- Which judgments are contradictory, and that `contradiction_with` gives a smallest contradiction. The graph library's search for cycles isn't proved, so `learn` is compared with slow models on generated judgments of eight records, and tried on rings of up to 10,000.
+- The features' shares, and the order of `features` and `unreconciled`.
+- That no call panics. Indexes inside the package that the compiler doesn't prove are checked at run time.
 
-Indexes inside the package that the compiler doesn't prove are checked at run time.
+`stet test --scripts` also runs test/large.stet, which learns from 100,000 judgments of 50 features.

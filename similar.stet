@@ -81,7 +81,7 @@ pub fn Report.contradiction_with(self, judgment: Int) -> List<Int>? {
 // held back. The same arguments always give the same report.
 pub fn learn(records: [List<F64>], judgments: [Judgment], options: Options = Options {}) -> Report
     fails Problem {
-  // Bad input is always refused, and good input only if the arithmetic leaves a float's range.
+  // Bad input is always refused, and the only failure for good input is `out_of_range`.
   claim if records.size > 0 and is_well_formed(records, records[0].size, judgments) {
     succeeds or fails :out_of_range
   } else {
