@@ -61,3 +61,12 @@ test "it finds a small difference between features that move together" {
   report = similar.learn(records, simulated.judgments(truth, records, 300, seed))
   expect simulated.agreement(report.distance, truth) >= 95
 }
+
+test "a judge who goes by a yes-or-no feature has it ranked first" {
+  var records = simulated.records(60, 2, 0)
+  for edit record in records { record = [record[0].round(), 100.0 * record[1]] }
+  report =
+    similar.learn(records, simulated.judgments(Distance.weighted([1.0, 0.0]), records, 300, 0))
+  expect report.score.satisfied == 300
+  expect report.features[0].feature == 0
+}
