@@ -23,3 +23,28 @@ test "an effect that overflows is a failure, even where the features cancel out"
   expect metric.between([0.0, 0.0], [1.0, 1.0]) == 0.0
   expect rank(metric, [[0.0, 0.0], [1.0, 1.0]], [Judgment.triplet(0, 0, 1)]) fails :out_of_range
 }
+
+type Levels = (u8, u8) where it.0 != it.1
+type Drawn = List<(Levels, [i8; 3])> where it.size > 0
+
+// Each anchor shares a level with its closer record, and not with its farther one.
+test "a feature that barely moves any distance has barely any share" (drawn: Drawn) {
+  var judged = List<List<F64>>(), judgments = List<Judgment>()
+  for ((level, other), noise) in drawn {
+    judgments.push(Judgment.triplet(judged.size, judged.size + 1, judged.size + 2))
+    for i, x in [level, level, other] { judged.push([F64(x), F64(noise[i])]) }
+  }
+
+  for metric in [Distance.weighted([1.0, 1e-6]), Distance.projected(2, [[1.0, -1e-6]])] {
+    top = rank(metric, judged, judgments)[0]
+    expect top.feature == 0 and top.share > 0.999
+  }
+}
+
+test "one wild record doesn't decide the ranking" {
+  var judged: List<List<F64>> = List.filled_by(50, i => [F64(i), 0.0])
+  judged[7][1] = each(1e3, -1e9, 1e300)
+  judgments = List.filled_by(48, i => Judgment.triplet(i, i + 1, i + 2))
+  top = rank(Distance.plain(2), judged, judgments)[0]
+  expect top.feature == 0 and top.share > 0.9
+}
