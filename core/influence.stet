@@ -1,12 +1,14 @@
 // Ranks the features by how much they move a distance.
 
 import ./distance { Distance }
-import ./judging { Judgment }
+import ./judging { Judgment, Outcome }
 import ./problem { Problem }
 import ./vector
 
-// A feature's share of the squared distance, on average over the judged pairs. A projection mixes
-// its features, so there each one counts for the squared distance that it would make alone.
+// A feature's share of the distance over the judged pairs. Each pair is divided among the features
+// by the squared distance that each would make alone. It counts in proportion to its distance,
+// since what's left between two records that are alike is just what doesn't matter. The longest
+// tenth count no more than the next, so that a wild record can't decide the ranking.
 pub data Influence { feature: Size, share: F64 }
 
 // Returns every feature, most influential first. The shares add up to 1, unless no feature moves
@@ -15,22 +17,36 @@ pub fn rank(metric: Distance, records: [List<F64>], judgments: [Judgment]) -> Li
     fails Problem {
   gains = List.filled_by(metric.feature_count, feature => gain(metric, feature))
   var ranking = List.filled_by(gains.size, feature => Influence { feature, share: 0.0 })
-  var pair_count = 0
-  for judgment in judgments {
-    for (a, b) in [judgment.closer, judgment.farther] {
+  outcomes = judging.evaluate(metric, records, judgments)
+  long = long_distance(outcomes)
+
+  var total_weight = 0.0
+  for at, judgment in judgments {
+    Outcome { closer, farther } = outcomes[at]
+    for ((a, b), apart) in [(judgment.closer, closer), (judgment.farther, farther)] {
       effects = List.filled_by(gains.size, i => gains[i] * (records[a][i] - records[b][i]))
       total = vector.length(effects)
       if not total.is_finite() { fail :out_of_range }
-      if total == 0.0 { continue }
+      if apart == 0.0 { continue }
 
-      pair_count += 1
-      for feature, effect in effects { ranking[feature].share += (effect / total).powi(2) }
+      weight = min(apart, long) / long
+      total_weight += weight
+      for feature, effect in effects { ranking[feature].share += weight * (effect / total).powi(2) }
     }
   }
 
-  if pair_count == 0 { return ranking }
-  for edit entry in ranking { entry.share /= F64(pair_count) }
+  if total_weight == 0.0 { return ranking }
+  for edit entry in ranking { entry.share /= total_weight }
   ranking.sorted_by(entry => -entry.share)
+}
+
+// The longest distance outside the top tenth, leaving out zeros. It's 0 if they're all 0.
+fn long_distance(outcomes: [Outcome]) -> F64 {
+  longest_first = outcomes
+    .flat_map(outcome => [outcome.closer, outcome.farther])
+    .filter(apart => apart > 0.0)
+    .sorted_by(apart => -apart)
+  if longest_first.is_empty() { 0.0 } else { longest_first[longest_first.size / 10] }
 }
 
 // The distance between two records that only differ by 1 in this feature.

@@ -6,10 +6,10 @@ fn ranked(metric: Distance) -> Text {
 }
 
 test "a feature's share goes by its effect, and not by its weight" {
-  // The two pairs split 9 : 16 and 0 : 1.
-  expect ranked(Distance.weighted([1.0, 0.001, 0.0])) == "1: 0.82, 0: 0.18, 2: 0.00"
+  // The farther pair splits 9 : 16, and the closer one is too short to count for much.
+  expect ranked(Distance.weighted([1.0, 0.001, 0.0])) == "1: 0.64, 0: 0.36, 2: 0.00"
   expect ranked(Distance.projected(3, [[0.6, 0.001, 0.0], [-0.8, 0.0, 0.0]]))
-    == "1: 0.82, 0: 0.18, 2: 0.00"
+    == "1: 0.64, 0: 0.36, 2: 0.00"
   expect ranked(Distance.plain(3)) == "1: 1.00, 2: 0.00, 0: 0.00"
 }
 

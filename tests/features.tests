@@ -21,22 +21,27 @@ test "the shares are the returned distance's, over all of the judged pairs" {
   report = similar.learn(records, judgments)
   expect report.distance.kind() == truth.kind()
 
-  // A feature's effect on a pair is the distance that's left when only it differs.
-  var shares = [0.0; 4]
-  for judgment in judgments {
-    for (a, b) in [judgment.closer, judgment.farther] {
-      var squares = [0.0; 4], total = 0.0
-      for feature in 0..4 {
-        var moved = copy records[a]
-        moved[feature] = records[b][feature]
-        squares[feature] = report.distance.between(records[a], moved).powi(2)
-        total += squares[feature]
-      }
+  // A pair counts for its distance, but for no more than the 61st longest of the 600.
+  pairs = judgments.flat_map(judgment => [judgment.closer, judgment.farther])
+  lengths = pairs.map(((a, b)) => report.distance.between(records[a], records[b]))
+  limit = lengths.sorted_by(length => length)[539]
 
-      for feature, square in squares { shares[feature] += square / total / 600.0 }
+  // A feature's effect on a pair is the distance that's left when only it differs.
+  var parts = [0.0; 4], whole = 0.0
+  for i, (a, b) in pairs {
+    var squares = [0.0; 4], total = 0.0
+    for feature in 0..4 {
+      var moved = copy records[a]
+      moved[feature] = records[b][feature]
+      squares[feature] = report.distance.between(records[a], moved).powi(2)
+      total += squares[feature]
     }
+
+    whole += min(lengths[i], limit)
+    for feature, square in squares { parts[feature] += min(lengths[i], limit) * square / total }
   }
 
+  shares = parts.map(part => part / whole)
   expect report.features.map(each => Int(each.feature))
     == [0, 1, 2, 3].sorted_by(feature => -shares[feature])
   expect report.features.all(each => (each.share - shares[each.feature]).abs() < 1e-12)
