@@ -1,6 +1,6 @@
 // A feature that the judge ignores shouldn't matter to the learned distance.
 
-import similar { Distance }
+import similar { Distance, Judgment }
 
 import ../training/simulated
 
@@ -10,4 +10,33 @@ test "a judge who goes only by color doesn't get a distance that goes by price" 
   judgments = simulated.judgments(Distance.weighted([1.0, 0.0]), records, 300, 0)
   learned = similar.learn(records, judgments).distance
   expect learned.between([0.0, 10.0], [0.0, 200.0]) < learned.between([0.0, 10.0], [1.0, 10.0])
+}
+
+// The answers of a judge who passes on a triplet unless one pair is over four times as far apart.
+fn clear_judgments(truth: Distance, records: [List<F64>], seed: Int) -> List<Judgment> {
+  simulated.judgments(truth, records, 1500, seed).filter(each => {
+    4.0 * truth.between(records[each.closer.0], records[each.closer.1])
+      < truth.between(records[each.farther.0], records[each.farther.1])
+  })
+}
+
+test "clear-cut judgments leave the ignored features little weight, even with slips" {
+  seed = each(0..3)
+  levels = each(2.0, 5.0, 1e6)
+  feature_count = each(2, 6)
+  slip_percent = each(0, 10)
+
+  var records = simulated.records(60, feature_count, seed)
+  for edit record in records { record[0] = (record[0] * levels).floor() / (levels - 1.0) }
+  truth = Distance.weighted([1.0] + List.filled(feature_count - 1, 0.0))
+  var judgments = clear_judgments(truth, records, seed)
+  for i in 0..judgments.size * slip_percent / 100 {
+    judgments[i] = simulated.reversed(judgments[i])
+  }
+
+  // Every feature runs from 0 to 1, so their weights can be compared. Slips do lift the others a
+  // little, since training can't know that they're slips.
+  limit = if slip_percent == 0 { 0.001 } else { 0.3 }
+  learned = similar.learn(records, judgments).candidates[1].distance
+  expect learned.model is :weights(found) and found[1..].all(weight => weight < limit * found[0])
 }
