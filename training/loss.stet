@@ -8,8 +8,13 @@
 pub type Margin = F64 where it > 0.0 and it.is_finite()
 
 // The cost is 0 from the `target` contrast up. It levels off toward 1 once the shortfall is past
-// `softness`, so a judgment that's plainly wrong stops pulling on the model.
-pub data Loss { target: F64, softness: F64 }
+// `softness`, so a judgment that's plainly wrong hardly pulls on the model.
+pub data Loss {
+  target: F64,
+  softness: F64,
+  // Whether every unsatisfied judgment costs the same as a tie, however far off it is.
+  is_capped: Bool = false,
+}
 
 // A cost, and its derivatives by the two squared distances.
 pub data Cost { value: F64 = 0.0, by_near: F64 = 0.0, by_far: F64 = 0.0 }
@@ -22,17 +27,23 @@ pub fn stages(margin: Margin) -> List<Loss> {
   [1.0, final.sqrt(), final].map(target => Loss { target, softness: max(1.6 * target, 0.2) })
 }
 
+// The loss that results are compared by. It's capped, since a stage can lower its own loss by
+// blurring the distance, which makes a judge's mistakes less wrong and satisfies none of them.
+pub fn yardstick(all_stages: [Loss]) -> Loss {
+  Loss { ..all_stages[all_stages.size - 1], is_capped: true }
+}
+
 pub fn Loss.cost(self, near: F64, far: F64) -> Cost {
   total = near + far
 
   // If both pairs have collapsed, it's a tie, with no slope to follow.
-  is_collapsed = total < 1e-200
-  shortfall = @target - if is_collapsed { 0.0 } else { (far - near) / total }
+  is_tie = total < 1e-200 or (@is_capped and near >= far)
+  shortfall = @target - if is_tie { 0.0 } else { (far - near) / total }
   if shortfall <= 0.0 { return Cost {} }
 
   denominator = shortfall * shortfall + @softness * @softness
   value = shortfall * shortfall / denominator
-  if is_collapsed { return Cost { value } }
+  if is_tie { return Cost { value } }
 
   by_shortfall = 2.0 * shortfall * (1.0 - value) / denominator
   pull = 2.0 * by_shortfall / total

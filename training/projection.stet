@@ -9,6 +9,7 @@ import ../core/vector
 import ./examples { Example, Examples }
 import ./loss { Loss }
 import ./minimize { Slope }
+import ./search
 
 pub fn fit(examples: Examples, stages: [Loss], max_steps: Int, max_axes: Int, seed: Int) -> Distance
     fails Problem {
@@ -21,11 +22,17 @@ pub fn fit(examples: Examples, stages: [Loss], max_steps: Int, max_axes: Int, se
   width = examples.feature_count()
   axis_count = min(max_axes, width)
 
-  var matrix = random_axes(examples, axis_count, seed)  // It holds each axis in turn.
-  for stage in stages {
-    matrix =
-      minimize.descend(matrix, max_steps, point => slope(point, axis_count, examples.items, stage))
-  }
+  // It holds each axis in turn.
+  matrix = search.best_stage(
+    random_axes(examples, axis_count, seed),
+    stages,
+    (from, stage) => minimize.descend(
+      from,
+      max_steps,
+      at => slope(at, axis_count, examples.items, stage),
+    ),
+    (at, stage) => slope(at, axis_count, examples.items, stage).value,
+  )
 
   var axes = List<List<F64>>()
   for axis in 0..axis_count {

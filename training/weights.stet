@@ -7,6 +7,7 @@ import ../core/problem { Problem }
 import ./examples { Example, Examples }
 import ./loss { Loss }
 import ./minimize { Slope }
+import ./search
 
 pub fn fit(examples: Examples, stages: [Loss], max_steps: Int) -> Distance fails Problem {
   claim if succeeds {
@@ -15,11 +16,16 @@ pub fn fit(examples: Examples, stages: [Loss], max_steps: Int) -> Distance fails
 
   claim succeeds or fails :out_of_range
 
-  var weights = List.filled(examples.feature_count(), 1.0)
-  for stage in stages {
-    weights =
-      minimize.descend(revived(weights), max_steps, point => slope(point, examples.items, stage))
-  }
+  weights = search.best_stage(
+    List.filled(examples.feature_count(), 1.0),
+    stages,
+    (from, stage) => minimize.descend(
+      revived(from),
+      max_steps,
+      at => slope(at, examples.items, stage),
+    ),
+    (at, stage) => slope(at, examples.items, stage).value,
+  )
 
   // Only a weight's square matters, so the search was free to make it negative.
   Distance.weighted(examples.in_original_units(weights.map(weight => weight.abs())))
