@@ -40,3 +40,11 @@ test "clear-cut judgments leave the ignored features little weight, even with sl
   learned = similar.learn(records, judgments).candidates[1].distance
   expect learned.model is :weights(found) and found[1..].all(weight => weight < limit * found[0])
 }
+
+test "-9999 for an unknown value doesn't spoil what's learned about other features" {
+  var records = simulated.records(80, 4, 0)
+  for edit record in records[..16] { record[3] = -9999.0 }
+  truth = Distance.projected(4, [[1.0, -1.0, 0.0, 0.0]])
+  report = similar.learn(records, simulated.judgments(truth, records, 600, 0))
+  expect report.score.satisfied >= 580
+}
