@@ -48,3 +48,33 @@ test "-9999 for an unknown value doesn't spoil what's learned about other featur
   report = similar.learn(records, simulated.judgments(truth, records, 600, 0))
   expect report.score.satisfied >= 580
 }
+
+type Wildness = marker | rare_marker | two_clusters | long_tail
+
+// Turns a number from 0 to 1 into one whose differences vary by a factor of about `size`.
+fn wild(x: F64, wildness: Wildness, size: F64) -> F64 {
+  match wildness {
+    :marker => if x < 0.2 { -size } else { x }
+    :rare_marker => if x < 0.03 { -size } else { x }
+    :two_clusters => x / size + if x < 0.2 { 1.0 } else { 0.0 }
+    :long_tail => size.pow(3.0 * x)
+  }
+}
+
+test "the judge is followed, however wild the ignored features are" {
+  truth =
+    each(Distance.weighted([1.0, 0.5, 0.0, 0.0]), Distance.projected(4, [[1.0, -1.0, 0.0, 0.0]]))
+  wildness = each(Wildness.all)
+  size = each(1e2, 1e4, 1e9, 1e60)
+
+  var records = simulated.records(80, 4, 1)
+  for edit record in records {
+    for edit x in record[2..] { x = wild(x, wildness, size) }
+  }
+
+  // A typo in a feature that does matter mustn't get that one dropped too.
+  records[0][0] *= each(1.0, 1e6)
+  learned = similar.learn(records, simulated.judgments(truth, records, 400, 1)).distance
+  expect similar.score(learned, records, simulated.judgments(truth, records, 1000, 2)).satisfied
+    >= 970
+}
