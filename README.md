@@ -60,7 +60,7 @@ Pass them last, as in `similar.learn(records, judgments, similar.Options { max_a
 | `max_steps` | 100 | The limit for each of training's three stages. |
 | `seed` | 0 | Decides what's held back, and where the projection starts. The same input always gives the same report. |
 
-With 50 features, bench/main.stet took about 2 seconds for 100,000 judgments, and 23 seconds and 830 MB for a million.
+With 50 features, bench/main.stet took about 2 seconds for 100,000 judgments, and 23 seconds and 830 MB for a million. If some of a feature's differences are over 30 times its median one, training is repeated, at most twice, with that feature starting out small.
 
 ## What's proved
 

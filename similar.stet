@@ -20,6 +20,7 @@ import ./training/examples { Examples }
 import ./training/holdout
 import ./training/loss
 import ./training/projection
+import ./training/search { Fit }
 import ./training/weights
 
 pub type Distance = distance.Distance
@@ -265,13 +266,22 @@ fn train(
 
   claim succeeds or fails :out_of_range
 
-  prepared = Examples.of(records, feature_count, training)
-  stages = loss.stages(options.margin)
-  [
-    Distance.plain(feature_count),
-    weights.fit(prepared, stages, options.max_steps),
-    projection.fit(prepared, stages, options.max_steps, options.max_axes, options.seed),
-  ]
+  (weighted, projected) = fit_both(Examples.of(records, feature_count, training), options)
+  [Distance.plain(feature_count), weighted, projected]
+}
+
+// Returns the best weights and the best projection, from each choice of units that's worth trying.
+fn fit_both(take prepared: Examples, options: Options) -> (Distance, Distance) fails Problem {
+  Options { margin, max_axes, max_steps, seed, .. } = options
+  stages = loss.stages(margin)
+  var weighted = weights.fit(prepared, stages, max_steps)
+  var projected = projection.fit(prepared, stages, max_steps, max_axes, seed)
+  while prepared.widen() {
+    weighted.keep_better(weights.fit(prepared, stages, max_steps))
+    projected.keep_better(projection.fit(prepared, stages, max_steps, max_axes, seed))
+  }
+
+  (weighted.distance, projected.distance)
 }
 
 fn assess(

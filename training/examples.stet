@@ -7,8 +7,16 @@ import ../core/vector
 // The differences within a judgment's two pairs.
 pub data Example { closer: List<F64>, farther: List<F64> }
 
-// `units` has each feature's typical difference, or 0 if it never differs.
-pub type Examples { units: List<F64>, pub readonly items: List<Example> }
+pub type Examples {
+  // The difference in each feature that counts as 1, or 0 if it never differs.
+  units: List<F64>,
+  // The units that are left to try, with the next one last.
+  wider_units: List<List<F64>>,
+  pub readonly items: List<Example>,
+}
+
+// Training makes up for a unit that's off by up to this factor, so that isn't worth another try.
+const reach = 30.0
 
 pub fn Examples.of(records: [List<F64>], feature_count: Size, judgments: [Judgment]) -> Examples
     fails Problem {
@@ -19,9 +27,35 @@ pub fn Examples.of(records: [List<F64>], feature_count: Size, judgments: [Judgme
 
   // Nothing can push equal records apart.
   items.retain(example => example.farther.any(x => x != 0.0))
-  units = List.filled_by(feature_count, feature => typical_difference(items, feature))
+  spreads = List.filled_by(feature_count, feature => Spread.of(items, feature))
+
+  // The median comes first, since it isn't thrown by an outlier.
+  units = spreads.map(spread => spread.median)
   for edit example in items { example.standardize(units) }
-  Examples { units, items }
+  Examples {
+    units,
+    wider_units: [spreads.map(spread => spread.largest), spreads.map(spread => spread.large)],
+    items,
+  }
+}
+
+// Changes to wider units, or returns false if there are none worth trying. A feature that's now and
+// then huge, as when -9999 stands for "unknown", swamps those examples and leaves them no slope. In
+// wider units it starts out small instead.
+pub fn Examples.widen(edit self) -> Bool fails Problem {
+  claim @feature_count() == (old self).feature_count()
+  claim succeeds or fails :out_of_range
+
+  while @wider_units.pop() is some(wider) {
+    factors = per_unit(wider, @units)
+    if factors.all(factor => factor <= reach) { continue }
+
+    for edit example in @items { example.standardize(factors) }
+    for feature, edit unit in @units { unit = wider[feature] }
+    return true
+  }
+
+  false
 }
 
 // Whether two lists have the same records at the four positions that a judgment names.
@@ -45,8 +79,11 @@ pub proof fn unnamed_records_are_ignored(
   }
 }
 
-// The median isn't thrown by an outlier, and leaving out zeros suits a feature that seldom differs.
-fn typical_difference(examples: [Example], feature: Int) -> F64 {
+// The sizes of a feature's differences. One in twenty is past `large`.
+data Spread { median: F64 = 0.0, large: F64 = 0.0, largest: F64 = 0.0 }
+
+// Leaving out zeros suits a feature that seldom differs.
+fn Spread.of(examples: [Example], feature: Int) -> Spread {
   var sizes = List<F64>()
   for example in examples {
     for x in [example.closer[feature], example.farther[feature]] {
@@ -54,9 +91,10 @@ fn typical_difference(examples: [Example], feature: Int) -> F64 {
     }
   }
 
-  if sizes.is_empty() { return 0.0 }
+  if sizes.is_empty() { return Spread {} }
   sizes.sort_by(x => x)
-  sizes[(sizes.size - 1) / 2]
+  last = sizes.size - 1
+  Spread { median: sizes[last / 2], large: sizes[last - last / 20], largest: sizes[last] }
 }
 
 fn Example.standardize(edit self, units: [F64]) fails Problem {

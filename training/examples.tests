@@ -11,3 +11,20 @@ test "each judgment is an example, unless its farther pair is of equal records" 
   expect items[2997..].map(each => (each.closer[0].abs(), each.farther[0].abs()))
     == [(0.5, 1.0), (1.0, 0.5), (0.0, 1.0)]
 }
+
+// The first feature's unit each time that training would run, if it has these differences.
+fn units_tried(differences: [F64]) -> List<F64> {
+  records: List<List<F64>> = ([0.0] + differences).map(x => [x, 7.0])
+  judgments = List.filled_by(differences.size, i => Judgment.triplet(0, 0, i + 1))
+  var examples = Examples.of(records, 2, judgments)
+  var tried: List<F64> = [examples.units[0]]
+  while examples.widen() { tried.push(examples.units[0]) }
+  tried
+}
+
+test "wider units are only tried where they're much wider" {
+  expect units_tried(List.filled_by(99, i => F64(i + 1))) == [50.0]
+  expect units_tried(List.filled(99, 1.0) + [1e9]) == [1.0, 1e9]
+  expect units_tried(List.filled(80, 1.0) + List.filled(20, 1e4)) == [1.0, 1e4]
+  expect units_tried(List.filled(80, 1.0) + List.filled(19, 1e4) + [1e9]) == [1.0, 1e4, 1e9]
+}

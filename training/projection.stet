@@ -9,12 +9,13 @@ import ../core/vector
 import ./examples { Example, Examples }
 import ./loss { Loss }
 import ./minimize { Slope }
-import ./search
+import ./search { Fit }
 
-pub fn fit(examples: Examples, stages: [Loss], max_steps: Int, max_axes: Int, seed: Int) -> Distance
+pub fn fit(examples: Examples, stages: [Loss], max_steps: Int, max_axes: Int, seed: Int) -> Fit
     fails Problem {
   claim if succeeds {
-    result.model is :projection(_) and result.feature_count == examples.feature_count()
+    result.distance.model is :projection(_)
+      and result.distance.feature_count == examples.feature_count()
   }
 
   claim succeeds or fails :out_of_range
@@ -22,8 +23,8 @@ pub fn fit(examples: Examples, stages: [Loss], max_steps: Int, max_axes: Int, se
   width = examples.feature_count()
   axis_count = min(max_axes, width)
 
-  // It holds each axis in turn.
-  matrix = search.best_stage(
+  // The matrix holds each axis in turn.
+  (matrix, cost) = search.best_stage(
     random_axes(examples, axis_count, seed),
     stages,
     (from, stage) => minimize.descend(
@@ -41,7 +42,7 @@ pub fn fit(examples: Examples, stages: [Loss], max_steps: Int, max_axes: Int, se
     axes.push(examples.in_original_units(matrix.chunk(axis, width)))
   }
 
-  Distance.projected(width, axes)
+  Fit { distance: Distance.projected(width, axes), cost }
 }
 
 // Each axis starts as a random mix of the examples. Training can't change a direction in which no

@@ -20,7 +20,7 @@ test "it recovers a judge's projection, though one answer in twenty is reversed"
   var judgments = simulated.judgments(truth(), records, 500, seed)
   for edit judgment in judgments[..25] { judgment = simulated.reversed(judgment) }
 
-  learned = fit(Examples.of(records, 5, judgments), loss.stages(0.2), 100, max_axes, seed)
+  learned = fit(Examples.of(records, 5, judgments), loss.stages(0.2), 100, max_axes, seed).distance
   expect learned.model is :projection(axes) and axes.size == min(max_axes, 5)
   expect simulated.agreement(learned, truth()) >= 94
 }

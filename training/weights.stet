@@ -7,16 +7,17 @@ import ../core/problem { Problem }
 import ./examples { Example, Examples }
 import ./loss { Loss }
 import ./minimize { Slope }
-import ./search
+import ./search { Fit }
 
-pub fn fit(examples: Examples, stages: [Loss], max_steps: Int) -> Distance fails Problem {
+pub fn fit(examples: Examples, stages: [Loss], max_steps: Int) -> Fit fails Problem {
   claim if succeeds {
-    result.model is :weights(_) and result.feature_count == examples.feature_count()
+    result.distance.model is :weights(_)
+      and result.distance.feature_count == examples.feature_count()
   }
 
   claim succeeds or fails :out_of_range
 
-  weights = search.best_stage(
+  (weights, cost) = search.best_stage(
     List.filled(examples.feature_count(), 1.0),
     stages,
     (from, stage) => minimize.descend(
@@ -28,7 +29,10 @@ pub fn fit(examples: Examples, stages: [Loss], max_steps: Int) -> Distance fails
   )
 
   // Only a weight's square matters, so the search was free to make it negative.
-  Distance.weighted(examples.in_original_units(weights.map(weight => weight.abs())))
+  Fit {
+    distance: Distance.weighted(examples.in_original_units(weights.map(weight => weight.abs()))),
+    cost,
+  }
 }
 
 // A weight of 0 has no slope, so a minor feature that one stage dropped could never come back.
