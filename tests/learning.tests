@@ -48,6 +48,13 @@ test "bad input is refused" {
   expect similar.learn([[1e308], [0.0], [-1e308]], [Judgment.triplet(0, 1, 2)]) fails :out_of_range
 }
 
+test "probabilities that have all but vanished are accepted" {
+  records: List<List<F64>> =
+    List.filled_by(12, i => [F64(i), if i == 0 { 0.9 } else { (-720.0 - F64(i)).exp() }])
+  judgments = List.filled_by(10, i => Judgment.triplet(i, i + 1, i + 2))
+  expect similar.learn(records, judgments).score.satisfied == 10
+}
+
 test "a refusal says what's wrong, and where" {
   expect "{Problem.wrong_size(2, 1)}" == "expected 2 features, but found 1"
   expect "{Problem.not_finite(3)}" == "feature 3 isn't a finite number"
