@@ -97,3 +97,17 @@ test "any judgments at all get a report that a recount agrees with" (
     }
   }
 }
+
+type Exponent = Int where -1080 <= it <= 93
+
+test "records of numbers up to 1e30 are never refused, however small some are" (
+  values: [[(i8, Exponent); 3]; 5],
+  drawn: List<[Position; 4]>,
+  seed: Int,
+) {
+  records = values.map(row => row.map(((digits, exponent)) => F64(digits).ldexp(exponent)))
+  judgments = drawn.map(at => Judgment { closer: (at[0], at[1]), farther: (at[2], at[3]) })
+  report = similar.learn(records, judgments, Options { seed })
+  expect report.score == similar.score(report.distance, records, judgments)
+  expect report.features.all(each => 0.0 <= each.share <= 1.0)
+}
