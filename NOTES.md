@@ -27,6 +27,7 @@
 - The number of held-back comparisons is rounded up, but one is always left for training. So with
   fewer than two, nothing is held back and plain distance is kept.
 - A feature that never differs within a training pair gets a weight of zero.
+- A feature whose differences are far below 1e-250 may get less weight than it deserves.
 - In the features' shares, a pair counts in proportion to its distance, but the longest tenth of the
   pairs count no more than the next.
 - Every record has to be well formed, even if no judgment names it.

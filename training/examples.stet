@@ -18,6 +18,9 @@ pub type Examples {
 // Training makes up for a unit that's off by up to this factor, so that isn't worth another try.
 const reach = 30.0
 
+// Differences and coefficients are divided by a unit, so this leaves them room up to about 1e58.
+const min_unit = 1e-250
+
 pub fn Examples.of(records: [List<F64>], feature_count: Size, judgments: [Judgment]) -> Examples
     fails Problem {
   var items = judgments.map(judgment => Example {
@@ -87,7 +90,7 @@ fn Spread.of(examples: [Example], feature: Int) -> Spread {
   var sizes = List<F64>()
   for example in examples {
     for x in [example.closer[feature], example.farther[feature]] {
-      if x != 0.0 { sizes.push(x.abs()) }
+      if x != 0.0 { sizes.push(max(x.abs(), min_unit)) }
     }
   }
 
@@ -104,9 +107,11 @@ fn Example.standardize(edit self, units: [F64]) fails Problem {
   // The loss only looks at the ratio of the two pairs, so they're scaled together to a size whose
   // square can't overflow.
   size = max(vector.length(closer), vector.length(farther))
-  if not (size > 0.0 and size.is_finite()) { fail :out_of_range }
-  @closer = closer.map(x => x / size)
-  @farther = farther.map(x => x / size)
+  if not size.is_finite() { fail :out_of_range }
+
+  // Differences that vanish beside their units make a tie, which the loss allows for.
+  @closer = if size == 0.0 { closer } else { closer.map(x => x / size) }
+  @farther = if size == 0.0 { farther } else { farther.map(x => x / size) }
 }
 
 fn per_unit(values: [F64], units: [F64]) -> List<F64> fails Problem {
