@@ -20,7 +20,6 @@ import ./training/examples { Examples }
 import ./training/holdout
 import ./training/loss
 import ./training/projection
-import ./training/search { Fit }
 import ./training/weights
 
 pub type Distance = distance.Distance
@@ -143,6 +142,7 @@ pub fn learn(records: [List<F64>], judgments: [Judgment], options: Options = Opt
   // The candidates are plain distance, the weights and the projection, in that order.
   claim if succeeds {
     identical(result.candidates[0].distance, Distance.plain(records[0].size))
+      and result.candidates[0].distance.model is :plain
       and result.candidates[1].distance.model is :weights(_)
       and result.candidates[2].distance.model is :projection(_)
   }
