@@ -78,7 +78,10 @@ test "the judge is followed, however wild the ignored features are" {
   if has_typo { records[0][0] *= 1e6 }
   needed = if has_typo and wildness == :rare_marker { 940 } else { 970 }
 
-  learned = similar.learn(records, simulated.judgments(truth, records, 400, 1)).distance
+  report = similar.learn(records, simulated.judgments(truth, records, 400, 1))
   fresh = simulated.judgments(truth, records, 1000, 2)
-  expect similar.score(learned, records, fresh).satisfied >= needed
+  expect similar.score(report.distance, records, fresh).satisfied >= needed
+  for candidate in report.candidates.filter(each => each.distance.kind() == truth.kind()) {
+    expect similar.score(candidate.distance, records, fresh).satisfied >= needed
+  }
 }
