@@ -12,7 +12,8 @@ pub type Margin = F64 where it > 0.0 and it.is_finite()
 pub data Loss {
   target: F64,
   softness: F64,
-  // Whether every unsatisfied judgment costs the same as a tie, however far off it is.
+  // Whether every unsatisfied judgment costs 0.5, however far off it is. That's nearly twice the
+  // most that a satisfied one can cost, so a wider margin seldom makes up for a lost judgment.
   is_capped: Bool = false,
 }
 
@@ -34,16 +35,18 @@ pub fn yardstick(all_stages: [Loss]) -> Loss {
 }
 
 pub fn Loss.cost(self, near: F64, far: F64) -> Cost {
+  if @is_capped and near >= far { return Cost { value: 0.5 } }
+
   total = near + far
 
   // If both pairs have collapsed, it's a tie, with no slope to follow.
-  is_tie = total < 1e-200 or (@is_capped and near >= far)
-  shortfall = @target - if is_tie { 0.0 } else { (far - near) / total }
+  is_collapsed = total < 1e-200
+  shortfall = @target - if is_collapsed { 0.0 } else { (far - near) / total }
   if shortfall <= 0.0 { return Cost {} }
 
   denominator = shortfall * shortfall + @softness * @softness
   value = shortfall * shortfall / denominator
-  if is_tie { return Cost { value } }
+  if is_collapsed { return Cost { value } }
 
   by_shortfall = 2.0 * shortfall * (1.0 - value) / denominator
   pull = 2.0 * by_shortfall / total

@@ -10,8 +10,9 @@ test "collapsing both pairs costs as much as any other tie" {
   expect stage.cost(0.0, 0.0).value == stage.cost(1.0, 1.0).value
 }
 
-test "the yardstick is the last stage, but charges every unsatisfied judgment as a tie" {
+test "the yardstick is the last stage, but charges every unsatisfied judgment alike" {
   (last, capped) = (stages(0.5)[2], yardstick(stages(0.5)))
   expect capped.cost(1.0, 1.1) == last.cost(1.0, 1.1)
-  expect capped.cost(1.0, each(0.0, 0.9, 1.0)) == Cost { value: last.cost(1.0, 1.0).value }
+  expect capped.cost(1.0, each(0.0, 0.9, 1.0)) == Cost { value: 0.5 }
+  expect capped.cost(1.0, 1.0 + 1e-9).value < 0.5
 }
