@@ -3,6 +3,11 @@
 ## Open questions
 - **How much better is "better"?** One more held-back judgment is enough for a learned distance to
   replace the plain one. With few judgments that can be luck, so every candidate's score is reported.
+  A simulated judge who goes by plain distance, and slips one time in ten, loses it in about 6% of
+  runs with 20 judgments, and 3% with 400. The alternative is to ask for a lead that luck can't explain.
+- **Is rounding noise a difference?** Yes, for now. A feature that's 0.3 in some records and 0.1 + 0.2
+  in others can get a weight near 1e15, so a new record with 0.31 is far from everything. The
+  alternative is a tolerance, which would also drop small real differences between huge numbers.
 - **Is plain distance rescaled?** No. It's Euclidean distance on the numbers as they were given.
 - **What is "contradictory"?** A judgment that can't hold, alone or with some others, under any
   distance at all. One that only the returned distance gets wrong is "unexplained".
@@ -19,6 +24,7 @@
 
 ## Other rules that a user would notice
 - If the weights and the projection tie on the held-back judgments, the weights are chosen.
+- A minor feature may get no weight if the training judgments are all past the margin without it.
 - The winner isn't trained again on the held-back judgments, so its scores describe it exactly.
 - Records with equal values count as one record, in contradictions and in what's held back.
 - Repeated and reversed answers to one comparison are held back together. Each still counts in the

@@ -28,7 +28,7 @@ fn main() {
 }
 ```
 
-demo/main.stet is a fuller example, with a contradiction and a saved distance. Records, features and judgments are named by their positions, from 0. Features needn't be scaled first.
+demo/main.stet is a fuller example, with a contradiction and a saved distance. Records, features and judgments are named by their positions, from 0. Features needn't be scaled first. Leave out one that's constant but for rounding, such as a total of proportions, since training would magnify its noise. A marker such as -9999 is taken as a number, so fill in the unknown values of a feature that may matter.
 
 ## The report
 
@@ -40,17 +40,17 @@ demo/main.stet is a fuller example, with a contradiction and a saved distance. R
 | `held_back` | The judgments that training didn't see. |
 | `features` | Each feature and its `share` of the distance over the judged pairs, largest first. |
 | `unreconciled` | The problem judgments, furthest from being satisfied first. One is `contradictory` if no distance at all could satisfy it, alone or along with certain others. Every side of a contradiction is listed, and `outcome.is_satisfied()` says which side the distance took. Any other unsatisfied judgment is `unexplained`. |
-| `contradiction_with(judgment)` | A smallest contradiction that includes that judgment, if there is one. |
+| `contradiction_with(judgment)` | A smallest contradiction that includes that judgment, if there is one. Each call is a search, so on large, tangled data, ask only about the findings that you show. |
 
 With few judgments, a win on the held-back ones can be luck, so look at `candidates`.
 
 A `Distance` has `between(a, b)`, and `transform(record)`, which gives coordinates for a plot or a nearest-neighbor index. Two points are as far apart as `between` says, except for rounding, which grows with their distance from the origin. Its coefficients are in `model`, and a learned one's overall scale means nothing. Save it with `json.encode`, and load it with `json.decode<similar.Distance>`. `similar.score(distance, records, judgments)` tries it on new judgments.
 
-A call fails with a `Problem` if there are no records, a record has the wrong size or a number that isn't finite, a judgment names a missing record, or the arithmetic leaves a float's range.
+A call fails with a `Problem` if there are no records to learn from, a record has the wrong size or a number that isn't finite, a judgment names a missing record, or the arithmetic leaves a float's range.
 
 ## Options
 
-Pass them last, as in `similar.learn(records, judgments, similar.Options { max_axes: 2 })`.
+Pass them last, as in `similar.learn(records, judgments, similar.Options { max_axes: 2 })`. Each has a ranged type, so check a number from outside first, as with `similar.Percent.of(n)`. One that's out of range panics.
 
 | Option | Default | |
 |-|-|-|
@@ -67,7 +67,7 @@ With 50 features, bench/main.stet took about 2 seconds for 100,000 judgments, an
 These hold for floats as they really round, and for every call that returns or fails.
 
 - Every distance gives the same answer in both directions, and never a negative, infinite or NaN one. Any well-formed record is accepted and is at zero from itself.
-- `learn`, `score` and `between` always refuse bad input, and their only failure for good input is `out_of_range`. That this only happens at extreme sizes is tested.
+- `learn`, `score` and `between` always refuse bad input, and their only failure for good input is `out_of_range`. When that happens is only tested: `learn` accepts generated records of numbers up to 1e30, however small some are.
 - The report's `score`, each candidate's two scores, and the result of `similar.score` are what you'd get by counting with `between`.
 - The candidates are plain distance, the weights and the projection. The returned distance is the first of them to satisfy the most held-back judgments, so a learned one has to beat plain distance outright.
 - `held_back` has real positions, ascending and with no repeats. Every repeat or reversal of a held-back judgment is held back too, even if it names copies of the records.
@@ -76,8 +76,8 @@ These hold for floats as they really round, and for every call that returns or f
 
 ## What's only tested
 
-- That `between` follows its formula, that `transform`'s points are that far apart, and that a saved distance loads unchanged.
-- That training recovers simulated judges, even ones who make mistakes. It finds a local optimum, so a better distance may exist.
+- That `between` follows its formula (the proved laws would allow 0 for every pair), that `transform`'s points are that far apart, and that a saved distance loads unchanged.
+- That training recovers simulated judges, even ones who make mistakes, and that the features they ignore get little weight, even with wild values. It finds a local optimum, so a better distance may exist.
 - That each option has its effect, that the right share is held back, and that the answers given don't affect which.
 - Which judgments are contradictory, and that `contradiction_with` gives a smallest contradiction. The graph library's search for cycles isn't proved, so `learn` is compared with slow models on generated judgments of eight records, and tried on rings of up to 10,000.
 - The features' shares, and the order of `features` and `unreconciled`.
