@@ -19,6 +19,7 @@ import ./core/problem
 import ./training/examples { Examples }
 import ./training/holdout
 import ./training/loss
+import ./training/noise { is_only_noise }
 import ./training/projection
 import ./training/weights
 
@@ -119,6 +120,16 @@ pub fn learn(records: [List<F64>], judgments: [Judgment], options: Options = Opt
   claim if succeeds {
     trained = train(records, records[0].size, result.not_held_back(judgments), options)
     every i, candidate in result.candidates { identical(candidate.distance, trained[i]) }
+  }
+
+  // Neither learned distance uses a feature that only has rounding noise in the training pairs.
+  claim if succeeds {
+    every feature in 0..records[0].size {
+      if is_only_noise(records, result.not_held_back(judgments), feature) {
+        result.candidates[1].distance.model.ignores(feature)
+          and result.candidates[2].distance.model.ignores(feature)
+      }
+    }
   }
 
   // Each candidate's training count is exact, and so are its two totals.

@@ -25,6 +25,15 @@ fn Model.fits(self, feature_count: Int) -> Bool {
   }
 }
 
+// Whether a feature's weight is zero, or its coefficient on every axis.
+pub spec fn Model.ignores(self, feature: Int) -> Bool {
+  match self {
+    :plain => false
+    :weights(weights) => weights.get(feature) == 0.0
+    :projection(axes) => every axis in axes { axis.get(feature) == 0.0 }
+  }
+}
+
 pub fn Distance.plain(feature_count: Size) -> Distance { Distance { feature_count, model: :plain } }
 
 pub fn Distance.weighted(take weights: List<F64>) -> Distance fails Problem {

@@ -57,3 +57,35 @@ test "a total of proportions doesn't matter" {
     }
   }
 }
+
+type Position = Int where 0 <= it < 5
+type Column = Int where 0 <= it <= 2
+type Exponent = Int where -1000 <= it <= 1000
+
+// A float's next neighbor is at most 2^-52 of it away, so this many steps are within the limit.
+type Steps = Int where 0 <= it <= 44
+
+test "noise in a constant feature changes neither learned distance, whatever its size or place" (
+  values: [(i8, Steps); 5],
+  digits: i8,
+  exponent: Exponent,
+  column: Column,
+  drawn: List<[Position; 4]>,
+  seed: Int,
+) {
+  constant = (F64(digits) + 0.3).ldexp(exponent)
+  var clean = List<List<F64>>(), rounded = List<List<F64>>()
+  for i, (value, steps) in values {
+    // No two records are equal, so the noise can't change what's held back.
+    var record: List<F64> = [F64(value), F64(i)]
+    record.insert(column, constant)
+    clean.push(record)
+    record[column] = F64.from_bits(constant.bits() + u64(steps))
+    rounded.push(record)
+  }
+
+  judgments = drawn.map(at => Judgment { closer: (at[0], at[1]), farther: (at[2], at[3]) })
+  options = similar.Options { seed }
+  expect learned(similar.learn(rounded, judgments, options))
+    == learned(similar.learn(clean, judgments, options))
+}
