@@ -5,9 +5,6 @@
   replace the plain one. With few judgments that can be luck, so every candidate's score is reported.
   A simulated judge who goes by plain distance, and slips one time in ten, loses it in about 6% of
   runs with 20 judgments, and 3% with 400. The alternative is to ask for a lead that luck can't explain.
-- **Is rounding noise a difference?** Yes, for now. A feature that's 0.3 in some records and 0.1 + 0.2
-  in others can get a weight near 1e15, so a new record with 0.31 is far from everything. The
-  alternative is a tolerance, which would also drop small real differences between huge numbers.
 - **Is plain distance rescaled?** No. It's Euclidean distance on the numbers as they were given.
 - **What is "contradictory"?** A judgment that can't hold, alone or with some others, under any
   distance at all. One that only the returned distance gets wrong is "unexplained".
@@ -21,6 +18,9 @@
 5. Nothing is learned from a judgment that was held back.
 6. Every judgment that the distance gets wrong is listed, and none is called contradictory unless
    it really is.
+7. A feature that differs only by rounding noise within the training pairs has no effect on either
+   learned distance. README.md says what counts as noise.
+8. Nothing but that noise is dropped: a training pair that has none is used exactly as I gave it.
 
 ## Other rules that a user would notice
 - If the weights and the projection tie on the held-back judgments, the weights are chosen.
@@ -29,10 +29,10 @@
 - Records with equal values count as one record, in contradictions and in what's held back.
 - Repeated and reversed answers to one comparison are held back together. Each still counts in the
   scores, and as a vote in training, even if it's contradictory.
-- A judgment whose farther pair is of equal records counts in the scores, but has no vote in training.
 - The number of held-back comparisons is rounded up, but one is always left for training. So with
   fewer than two, nothing is held back and plain distance is kept.
-- A feature that never differs within a training pair gets a weight of zero.
+- 0 and -0 are equal, so neither is noise. Which one a record has can change where the projection
+  starts.
 - A feature whose differences are far below 1e-250 may get less weight than it deserves.
 - In the features' shares, a pair counts in proportion to its distance, but the longest tenth of the
   pairs count no more than the next.

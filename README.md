@@ -28,7 +28,18 @@ fn main() {
 }
 ```
 
-demo/main.stet is a fuller example, with a contradiction and a saved distance. Records, features and judgments are named by their positions, from 0. Features needn't be scaled first. Leave out one that's constant but for rounding, such as a total of proportions, since training would magnify its noise. A marker such as -9999 is taken as a number, so fill in the unknown values of a feature that may matter.
+demo/main.stet is a fuller example, with a contradiction and a saved distance. Records, features and judgments are named by their positions, from 0. Features needn't be scaled first. A marker such as -9999 is taken as a number, so fill in the unknown values of a feature that may matter.
+
+## Rounding noise
+
+In training, the two values that a pair has for a feature count as equal when they differ by no more than 1e-14 times the larger of their absolute values, as 0.3 and 0.1 + 0.2 do. A feature that differs only in this way within the training pairs, such as a total of proportions, gets a weight of exactly zero, and a coefficient of exactly zero on every axis. A judgment whose farther pair differs only in this way has no vote in training, but still counts in the scores.
+
+The numbers alone can't always tell noise from a real difference, so the rule has two limits:
+
+- Real differences that are so small beside their values, such as 1e15 against 1e15 + 1, are lost, unless you first subtract the offset.
+- Noise around zero, such as 0 against 1e-16, still counts as a difference.
+
+The rule is for training alone. `between`, `transform`, plain distance, saved distances and the scores use the numbers exactly as given. Records have to be exactly equal to count as one, in contradictions and in what's held back.
 
 ## The report
 
@@ -72,12 +83,14 @@ These hold for floats as they really round, and for every call that returns or f
 - The candidates are plain distance, the weights and the projection. The returned distance is the first of them to satisfy the most held-back judgments, so a learned one has to beat plain distance outright.
 - `held_back` has real positions, ascending and with no repeats. Every repeat or reversal of a held-back judgment is held back too, even if it names copies of the records.
 - Training gets exactly the other judgments. Change the held-back judgments, or the records that only they name, and as long as the same positions are held back, the three candidates' distances are the same to the last bit. Which positions are held back is only tested.
+- A feature whose values count as equal in every training pair has a weight of zero, and a coefficient of zero on every axis. That the limit for counting as equal is exactly 1e-14 is only tested.
 - Every judgment that the distance doesn't satisfy is in `unreconciled`, none is there twice, and no satisfied one is called unexplained. Each finding's `outcome` is what `between` gives for its two pairs.
 
 ## What's only tested
 
 - That `between` follows its formula (the proved laws would allow 0 for every pair), that `transform`'s points are that far apart, and that a saved distance loads unchanged.
 - That training recovers simulated judges, even ones who make mistakes, and that the features they ignore get little weight, even with wild values. It finds a local optimum, so a better distance may exist.
+- That rounding noise doesn't change the other features' weights or coefficients, that a farther pair with only noise has no vote, and that differences past the limit are learned from.
 - That each option has its effect, that the right share is held back, and that the answers given don't affect which.
 - Which judgments are contradictory, and that `contradiction_with` gives a smallest contradiction. The graph library's search for cycles isn't proved, so `learn` is compared with slow models on generated judgments of eight records, and tried on rings of up to 10,000.
 - The features' shares, and the order of `features` and `unreconciled`.

@@ -275,6 +275,14 @@ fn train(
       and result[2].model is :projection(_)
   }
 
+  claim if succeeds {
+    every feature in 0..feature_count {
+      if is_only_noise(records, training, feature) {
+        result[1].model.ignores(feature) and result[2].model.ignores(feature)
+      }
+    }
+  }
+
   claim succeeds or fails :out_of_range
 
   (weighted, projected) = fit_both(Examples.of(records, feature_count, training), options)
@@ -283,11 +291,28 @@ fn train(
 
 // Returns the best weights and the best projection, from each choice of units that's worth trying.
 fn fit_both(take prepared: Examples, options: Options) -> (Distance, Distance) fails Problem {
+  claim if succeeds {
+    every feature in 0..(old prepared).feature_count() {
+      if (old prepared).never_differs(feature) {
+        result.0.model.ignores(feature) and result.1.model.ignores(feature)
+      }
+    }
+  }
+
   Options { margin, max_axes, max_steps, seed, .. } = options
   stages = loss.stages(margin)
   var weighted = weights.fit(prepared, stages, max_steps)
   var projected = projection.fit(prepared, stages, max_steps, max_axes, seed)
   while prepared.widen() {
+    invariant prepared.feature_count() == (old prepared).feature_count()
+    invariant every feature in 0..prepared.feature_count() {
+      if (old prepared).never_differs(feature) {
+        prepared.never_differs(feature)
+          and weighted.distance.model.ignores(feature)
+          and projected.distance.model.ignores(feature)
+      }
+    }
+
     weighted.keep_better(weights.fit(prepared, stages, max_steps))
     projected.keep_better(projection.fit(prepared, stages, max_steps, max_axes, seed))
   }

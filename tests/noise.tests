@@ -1,5 +1,6 @@
 // Rounding noise isn't a difference to learn from.
 
+import arrays
 import similar { Distance, Judgment, Report }
 
 import ../training/simulated
@@ -56,6 +57,55 @@ test "a total of proportions doesn't matter" {
       expect metric.between(record, record[..4] + [1.0000001]) == 0.0
     }
   }
+}
+
+test "noise beside a real difference changes neither learned distance" {
+  column = each(0..3)
+  var clean: List<[F64; 5]> = [prices, sweetnesses], rounded: List<[F64; 5]> = [prices, sweetnesses]
+  clean.insert(column, [0.3, 0.3, 0.3, 0.3, 0.5])
+  rounded.insert(column, [0.3, 0.3, noisy, 0.3, 0.5])
+  expect learned(learn_example(rounded)) == learned(learn_example(clean))
+}
+
+test "small differences are still learned from" {
+  written = each(
+    arrays.map(sweetnesses, s => s * 1e-20),
+    arrays.map(sweetnesses, s => 1.7e9 + s / 1000.0),
+    arrays.map(sweetnesses, s => 1e13 + s),
+  )
+  report = learn_example([prices, written])
+  expect report.distance.kind() == :weights and "{report.score}" == "5 of 5"
+  expect report.features[0].feature == 1
+}
+
+test "a real difference within the limit is lost to training, but is still measured" {
+  report = learn_example([prices, arrays.map(sweetnesses, s => 1e15 + s)])
+  expect report.candidates[1].distance.model is :weights(found) and found[1] == 0.0
+  expect report.candidates[2].distance.model is :projection(axes)
+    and axes.map(axis => axis[1]) == [0.0, 0.0]
+  expect report.distance.kind() == :plain and "{report.score}" == "0 of 5"
+  expect report.unreconciled.map(finding => finding.reason)
+    == List.filled(5, similar.Reason.unexplained)
+  expect report.distance.between([0.0, 1e15], [0.0, 1e15 + 1.0]) == 1.0
+}
+
+test "a farther pair that only differs by noise has no vote, but still counts in the scores" {
+  report = similar.learn([[0.3], [noisy]], [Judgment { closer: (0, 0), farther: (0, 1) }])
+  expect report.held_back.is_empty() and report.unreconciled.is_empty()
+  expect report.distance.kind() == :plain and "{report.score}" == "1 of 1"
+  expect report.candidates[1].distance == Distance.weighted([0.0])
+  expect "{report.candidates[1].training}" == "0 of 1"
+}
+
+test "noise around zero is still a difference" {
+  report = similar.learn([[0.0], [1e-16]], [Judgment { closer: (0, 0), farther: (0, 1) }])
+  expect report.candidates.all(each => each.training.satisfied == 1)
+}
+
+test "records that differ by noise are still two records in what's held back" {
+  judgments = [Judgment.triplet(0, 2, 3), Judgment.triplet(1, 2, 3)]
+  expect similar.learn([[0.3], [0.3], [1.0], [2.0]], judgments).held_back.size == 0
+  expect similar.learn([[0.3], [noisy], [1.0], [2.0]], judgments).held_back.size == 1
 }
 
 type Position = Int where 0 <= it < 5

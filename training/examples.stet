@@ -3,8 +3,9 @@
 import ../core/judging { Judgment }
 import ../core/problem { Problem }
 import ../core/vector
+import ./noise { is_only_noise, real_difference }
 
-// The differences within a judgment's two pairs.
+// The differences within a judgment's two pairs, without their rounding noise.
 pub data Example { closer: List<F64>, farther: List<F64> }
 
 pub type Examples {
@@ -24,12 +25,26 @@ const min_unit = 1e-250
 pub fn Examples.of(records: [List<F64>], feature_count: Size, judgments: [Judgment]) -> Examples
     fails Problem {
   var items = judgments.map(judgment => Example {
-    closer: vector.difference(records[judgment.closer.0], records[judgment.closer.1]),
-    farther: vector.difference(records[judgment.farther.0], records[judgment.farther.1]),
+    closer: real_difference(records[judgment.closer.0], records[judgment.closer.1]),
+    farther: real_difference(records[judgment.farther.0], records[judgment.farther.1]),
   })
 
-  // Nothing can push equal records apart.
+  // Nothing can push apart records whose values all count as equal.
   items.retain(example => example.farther.any(x => x != 0.0))
+  prove every feature in 0..feature_count {
+    if is_only_noise(records, judgments, feature) { is_always_zero(items, feature) }
+  }
+
+  Examples.standardized(items, feature_count)
+}
+
+fn Examples.standardized(take items: List<Example>, feature_count: Size) -> Examples fails Problem {
+  claim if succeeds {
+    result.feature_count() == feature_count and every feature in 0..feature_count {
+      if is_always_zero(old items, feature) { result.never_differs(feature) }
+    }
+  }
+
   spreads = List.filled_by(feature_count, feature => Spread.of(items, feature))
 
   // The median comes first, since it isn't thrown by an outlier.
@@ -42,19 +57,42 @@ pub fn Examples.of(records: [List<F64>], feature_count: Size, judgments: [Judgme
   }
 }
 
+spec fn is_always_zero(items: [Example], feature: Int) -> Bool {
+  every item in items {
+    item.closer.get(feature) == 0.0 and item.farther.get(feature) == 0.0
+  }
+}
+
+// Whether a feature has no unit, now or after any widening.
+pub spec fn Examples.never_differs(self, feature: Int) -> Bool {
+  @units.get(feature) == 0.0 and every wider in @wider_units { wider.get(feature) == 0.0 }
+}
+
 // Changes to wider units, or returns false if there are none worth trying. A feature that's now and
 // then huge, as when -9999 stands for "unknown", swamps those examples and leaves them no slope. In
 // wider units it starts out small instead.
 pub fn Examples.widen(edit self) -> Bool fails Problem {
   claim @feature_count() == (old self).feature_count()
   claim succeeds or fails :out_of_range
+  claim every feature in 0..@feature_count() {
+    if (old self).never_differs(feature) { @never_differs(feature) }
+  }
 
   while @wider_units.pop() is some(wider) {
+    invariant every feature in 0..@feature_count() {
+      if (old self).never_differs(feature) { @never_differs(feature) }
+    }
+
     factors = per_unit(wider, @units)
     if factors.all(factor => factor <= reach) { continue }
 
     for edit example in @items { example.standardize(factors) }
-    for feature, edit unit in @units { unit = wider[feature] }
+    for feature, edit unit in @units {
+      invariant every earlier in 0..feature { identical(@units[earlier], wider[earlier]) }
+
+      unit = wider[feature]
+    }
+
     return true
   }
 
@@ -87,6 +125,8 @@ data Spread { median: F64 = 0.0, large: F64 = 0.0, largest: F64 = 0.0 }
 
 // Leaving out zeros suits a feature that seldom differs.
 fn Spread.of(examples: [Example], feature: Int) -> Spread {
+  claim if is_always_zero(examples, feature) { result == Spread {} }
+
   var sizes = List<F64>()
   for example in examples {
     for x in [example.closer[feature], example.farther[feature]] {
@@ -126,6 +166,11 @@ pub fn Examples.feature_count(self) -> Size { @units.size }
 // feature that never differed gets 0, since nothing says that it matters.
 pub fn Examples.in_original_units(self, coefficients: [F64]) -> List<F64> fails Problem {
   claim if succeeds { vector.is_valid(result, @feature_count()) } else { fails :out_of_range }
+  claim if succeeds {
+    every feature, x in result {
+      if @never_differs(feature) { x == 0.0 }
+    }
+  }
 
   per_unit(coefficients, @units)
 }

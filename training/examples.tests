@@ -12,6 +12,11 @@ test "each judgment is an example, unless its farther pair is of equal records" 
     == [(0.5, 1.0), (1.0, 0.5), (0.0, 1.0)]
 }
 
+test "a judgment whose farther pair only differs by noise isn't an example" {
+  records: List<List<F64>> = [[0.3], [0.1 + 0.2], [1.0]]
+  expect Examples.of(records, 1, [Judgment.triplet(0, 2, 1)]).items.is_empty()
+}
+
 // The first feature's unit each time that training would run, if it has these differences.
 fn units_tried(differences: [F64]) -> List<F64> {
   records: List<List<F64>> = ([0.0] + differences).map(x => [x, 7.0])

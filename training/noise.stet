@@ -2,10 +2,34 @@
 // numbers exactly as they were given.
 
 import ../core/judging { Judgment, Pair }
+import ../core/vector
 
 // Whether two values differ by no more than 1e-14 times the larger. It multiplies by 1e14, which is
 // exact near the limit, where a product with 1e-14 would be rounded or could underflow.
 pub fn counts_as_equal(a: F64, b: F64) -> Bool { (a - b).abs() * 1e14 <= max(a.abs(), b.abs()) }
+
+// The difference between two records, with 0 wherever their values count as equal.
+pub fn real_difference(a: [F64], b: [F64]) -> List<F64> {
+  require a.size == b.size
+
+  claim result.size == a.size
+  claim every i, x in result {
+    if a[i].is_finite() and b[i].is_finite() and counts_as_equal(a[i], b[i]) { x == 0.0 }
+  }
+
+  // A pair without noise is taken exactly as it was given.
+  claim if every i, x in a { x == b[i] or not counts_as_equal(x, b[i]) } {
+    identical(result, vector.difference(a, b))
+  }
+
+  // The noise is removed before subtracting. Otherwise it could still decide which record is
+  // subtracted from which, and so where the projection starts.
+  cleaned = List.filled_by(a.size, i => {
+    if a[i] != b[i] and counts_as_equal(a[i], b[i]) { a[i] } else { b[i] }
+  })
+
+  vector.difference(a, cleaned)
+}
 
 // Whether a feature's two values count as equal in every pair that these judgments name.
 pub spec fn is_only_noise(records: [List<F64>], judgments: [Judgment], feature: Int) -> Bool {
@@ -18,5 +42,5 @@ pub spec fn is_only_noise(records: [List<F64>], judgments: [Judgment], feature: 
 spec fn is_equal_in(records: [List<F64>], pair: Pair, feature: Int) -> Bool {
   a = records.get(pair.0)?.get(feature) else return false
   b = records.get(pair.1)?.get(feature) else return false
-  counts_as_equal(a, b)
+  a.is_finite() and b.is_finite() and counts_as_equal(a, b)
 }

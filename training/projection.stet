@@ -18,6 +18,12 @@ pub fn fit(examples: Examples, stages: [Loss], max_steps: Int, max_axes: Int, se
       and result.distance.feature_count == examples.feature_count()
   }
 
+  claim if succeeds {
+    every feature in 0..examples.feature_count() {
+      if examples.never_differs(feature) { result.distance.model.ignores(feature) }
+    }
+  }
+
   claim succeeds or fails :out_of_range
 
   width = examples.feature_count()

@@ -15,6 +15,12 @@ pub fn fit(examples: Examples, stages: [Loss], max_steps: Int) -> Fit fails Prob
       and result.distance.feature_count == examples.feature_count()
   }
 
+  claim if succeeds {
+    every feature in 0..examples.feature_count() {
+      if examples.never_differs(feature) { result.distance.model.ignores(feature) }
+    }
+  }
+
   claim succeeds or fails :out_of_range
 
   (weights, cost) = search.best_stage(
