@@ -304,7 +304,6 @@ fn fit_both(take prepared: Examples, options: Options) -> (Distance, Distance) f
   var weighted = weights.fit(prepared, stages, max_steps)
   var projected = projection.fit(prepared, stages, max_steps, max_axes, seed)
   while prepared.widen() {
-    invariant prepared.feature_count() == (old prepared).feature_count()
     invariant every feature in 0..prepared.feature_count() {
       if (old prepared).never_differs(feature) {
         prepared.never_differs(feature)

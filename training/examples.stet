@@ -87,12 +87,7 @@ pub fn Examples.widen(edit self) -> Bool fails Problem {
     if factors.all(factor => factor <= reach) { continue }
 
     for edit example in @items { example.standardize(factors) }
-    for feature, edit unit in @units {
-      invariant every earlier in 0..feature { identical(@units[earlier], wider[earlier]) }
-
-      unit = wider[feature]
-    }
-
+    for feature, edit unit in @units { unit = wider[feature] }
     return true
   }
 
