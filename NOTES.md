@@ -1,13 +1,7 @@
 # Notes
 
 ## Open questions
-- **How much better is "better"?** One more held-back judgment is enough for a learned distance to
-  replace the plain one. With few judgments that can be luck, so every candidate's score is reported.
-  A simulated judge who goes by plain distance, and slips one time in ten, loses it in about 6% of
-  runs with 20 judgments, and 3% with 400. The alternative is to ask for a lead that luck can't explain.
-- **Is plain distance rescaled?** No. It's Euclidean distance on the numbers as they were given.
-- **What is "contradictory"?** A judgment that can't hold, alone or with some others, under any
-  distance at all. One that only the returned distance gets wrong is "unexplained".
+None.
 
 ## Rules that must always hold
 1. The distance from A to B is the distance from B to A.
@@ -23,10 +17,15 @@
 8. Nothing but that noise is dropped: a training pair that has none is used exactly as I gave it.
 
 ## Other rules that a user would notice
+- One more held-back judgment is enough for a learned distance to be "better" than the plain one.
+  With few judgments that can be luck, so every candidate's score is reported.
+- Plain distance isn't rescaled. It's Euclidean distance on the numbers as they were given.
+- A judgment is "contradictory" if it can't hold, alone or with some others, under any distance at
+  all. One that only the returned distance gets wrong is "unexplained".
 - If the weights and the projection tie on the held-back judgments, the weights are chosen.
 - A minor feature may get no weight if the training judgments are all past the margin without it.
 - The winner isn't trained again on the held-back judgments, so its scores describe it exactly.
-- Records with equal values count as one record, in contradictions and in what's held back.
+- Records with exactly equal values count as one record, in contradictions and in what's held back.
 - Repeated and reversed answers to one comparison are held back together. Each still counts in the
   scores, and as a vote in training, even if it's contradictory.
 - The number of held-back comparisons is rounded up, but one is always left for training. So with
