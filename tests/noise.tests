@@ -1,6 +1,5 @@
 // Rounding noise isn't a difference to learn from.
 
-import arrays
 import similar { Distance, Judgment, Report }
 
 import ../training/simulated
@@ -9,11 +8,11 @@ const noisy = 0.30000000000000004
 
 expect 0.1 + 0.2 == noisy
 
-const prices = [90.0, 10.0, 80.0, 20.0, 95.0]
-const sweetnesses = [1.0, 2.0, 5.0, 8.0, 9.0]
+const prices: List<F64> = [90.0, 10.0, 80.0, 20.0, 95.0]
+const sweetnesses: List<F64> = [1.0, 2.0, 5.0, 8.0, 9.0]
 
 // Learns from the judgments of README.md's example, with these features for its five records.
-fn learn_example(features: [[F64; 5]]) -> Report {
+fn learn_example(features: [List<F64>]) -> Report {
   records = List.filled_by(5, i => features.map(values => values[i]))
   judgments = [
     Judgment.triplet(0, 1, 4),
@@ -61,7 +60,8 @@ test "a total of proportions doesn't matter" {
 
 test "noise beside a real difference changes neither learned distance" {
   column = each(0..3)
-  var clean: List<[F64; 5]> = [prices, sweetnesses], rounded: List<[F64; 5]> = [prices, sweetnesses]
+  var clean: List<List<F64>> = [prices, sweetnesses]
+  var rounded: List<List<F64>> = [prices, sweetnesses]
   clean.insert(column, [0.3, 0.3, 0.3, 0.3, 0.5])
   rounded.insert(column, [0.3, 0.3, noisy, 0.3, 0.5])
   expect learned(learn_example(rounded)) == learned(learn_example(clean))
@@ -69,9 +69,9 @@ test "noise beside a real difference changes neither learned distance" {
 
 test "small differences are still learned from" {
   written = each(
-    arrays.map(sweetnesses, s => s * 1e-20),
-    arrays.map(sweetnesses, s => 1.7e9 + s / 1000.0),
-    arrays.map(sweetnesses, s => 1e13 + s),
+    sweetnesses.map(s => s * 1e-20),
+    sweetnesses.map(s => 1.7e9 + s / 1000.0),
+    sweetnesses.map(s => 1e13 + s),
   )
   report = learn_example([prices, written])
   expect report.distance.kind() == :weights and "{report.score}" == "5 of 5"
@@ -79,7 +79,7 @@ test "small differences are still learned from" {
 }
 
 test "a real difference within the limit is lost to training, but is still measured" {
-  report = learn_example([prices, arrays.map(sweetnesses, s => 1e15 + s)])
+  report = learn_example([prices, sweetnesses.map(s => 1e15 + s)])
   expect report.candidates[1].distance.model is :weights(found) and found[1] == 0.0
   expect report.candidates[2].distance.model is :projection(axes)
     and axes.map(axis => axis[1]) == [0.0, 0.0]
