@@ -22,14 +22,20 @@ pub fn real_difference(a: [F64], b: [F64]) -> List<F64> {
     identical(result, vector.difference(a, b))
   }
 
+  // Most pairs have no noise, and making a copy for each slows `learn` by about 5%.
+  var has_noise = false
+  for i, x in a {
+    if is_noise(x, b[i]) { has_noise = true }
+  }
+
+  if not has_noise { return vector.difference(a, b) }
+
   // The noise is removed before subtracting. Otherwise it could still decide which record is
   // subtracted from which, and so where the projection starts.
-  cleaned = List.filled_by(a.size, i => {
-    if a[i] != b[i] and counts_as_equal(a[i], b[i]) { a[i] } else { b[i] }
-  })
-
-  vector.difference(a, cleaned)
+  vector.difference(a, List.filled_by(a.size, i => if is_noise(a[i], b[i]) { a[i] } else { b[i] }))
 }
+
+fn is_noise(a: F64, b: F64) -> Bool { a != b and counts_as_equal(a, b) }
 
 // Whether a feature's two values count as equal in every pair that these judgments name.
 pub spec fn is_only_noise(records: [List<F64>], judgments: [Judgment], feature: Int) -> Bool {
