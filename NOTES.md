@@ -15,6 +15,8 @@ None.
 7. A feature that differs only by rounding noise within the training pairs has no effect on either
    learned distance. README.md says what counts as noise.
 8. Nothing but that noise is dropped: a training pair that has none is used exactly as I gave it.
+9. Every question that I'm given is open, and none is there twice. README.md says which are open.
+10. I'm given fewer questions than I asked for only if no other is open, and never more.
 
 ## Other rules that a user would notice
 - One more held-back judgment is enough for a learned distance to be "better" than the plain one.
@@ -36,3 +38,10 @@ None.
 - In the features' shares, a pair counts in proportion to its distance, but the longest tenth of the
   pairs count no more than the next.
 - Every record has to be well formed, even if no judgment names it.
+- With no judgments, the questions are picked at random, by the seed.
+- "Most useful" is an estimate, among a random sample of the open questions. So asking for more
+  questions can change which come first.
+- A question that's left out isn't taken as about to be answered, so one much like it may be given.
+- A question to leave out may repeat a record. It then leaves out nothing, since it isn't open.
+- If the questions to leave out name several missing records, the first is reported, going by
+  anchor, first choice and second choice.
