@@ -9,6 +9,7 @@
 
 pub module
 
+import ./asking/question
 import ./core/contradictions { Contradictions }
 import ./core/distance
 import ./core/findings
@@ -23,6 +24,7 @@ import ./training/noise { is_only_noise }
 import ./training/projection
 import ./training/weights
 
+pub type Choice = question.Choice
 pub type Distance = distance.Distance
 pub type Finding = findings.Finding
 pub type Influence = influence.Influence
@@ -34,6 +36,7 @@ pub type Outcome = judging.Outcome
 pub type Pair = judging.Pair
 pub type Percent = holdout.Percent
 pub type Problem = problem.Problem
+pub type Question = question.Question
 pub type Reason = findings.Reason
 pub type Score = judging.Score
 
