@@ -1,5 +1,5 @@
-// Tells rounding noise from a real difference. Only training does that, and all else takes the
-// numbers exactly as they were given.
+// Tells rounding noise from a real difference. Only training and the choice of questions do that,
+// and all else takes the numbers exactly as they were given.
 
 import ../core/judging { Judgment, Pair }
 import ../core/vector
@@ -7,6 +7,17 @@ import ../core/vector
 // Whether two values differ by no more than 1e-14 times the larger. It multiplies by 1e14, which is
 // exact near the limit, where a product with 1e-14 would be rounded or could underflow.
 pub fn counts_as_equal(a: F64, b: F64) -> Bool { (a - b).abs() * 1e14 <= max(a.abs(), b.abs()) }
+
+// Whether two records differ by more than rounding noise.
+pub fn are_unlike(a: [F64], b: [F64]) -> Bool {
+  require a.size == b.size
+
+  for i, x in a {
+    if not counts_as_equal(x, b[i]) { return true }
+  }
+
+  false
+}
 
 // The difference between two records, with 0 wherever their values count as equal.
 pub fn real_difference(a: [F64], b: [F64]) -> List<F64> {
