@@ -9,6 +9,7 @@
 
 pub module
 
+import ./asking/pool
 import ./asking/question
 import ./core/contradictions { Contradictions }
 import ./core/distance
@@ -242,6 +243,27 @@ pub fn score(metric: Distance, records: [List<F64>], judgments: [Judgment]) -> S
   }
 
   judging.score(metric, records, judgments)
+}
+
+// Returns `count` open questions, or all of them if there are fewer. A question is open if its
+// records are unlike each other, no chain of judgments settles it, and it isn't one to leave out.
+// The same arguments always give the same list.
+pub fn suggest(
+  records: [List<F64>],
+  judgments: [Judgment],
+  count: Int,
+  leave_out: [Question] = [],
+  options: Options = Options {},
+) -> List<Question> fails Problem {
+  feature_count = records.first()?.size else fail :no_records
+  judging.check(records, feature_count, judgments)
+  question.check(leave_out, records.size)
+  if count < 0 { fail :negative_count(count) }
+  if count == 0 { return [] }
+
+  var questions = pool.gather(records, judgments, leave_out, count, options.seed)
+  questions.truncate(count)
+  questions
 }
 
 // Returns the positions of the judgments that are held back, and of the others.

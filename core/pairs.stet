@@ -73,7 +73,7 @@ spec fn is_numbered(numbers: Map<Pair, Size>, originals: [Int], pair: Pair, give
 }
 
 // For each record, the position of the first one that's equal to it.
-fn first_copies(records: [List<F64>]) -> List<Int> {
+pub fn first_copies(records: [List<F64>]) -> List<Int> {
   claim result.size == records.size
   claim every i, a in records {
     every j, b in records {

@@ -7,6 +7,8 @@ pub type Problem =
   | no_records
   | bad_record(record: Int, feature_count: Int)
   | no_such_record(judgment: Int, record: Int)
+  | no_such_record_in_question(question: Int, record: Int)
+  | negative_count(count: Int)
 
 pub Problem is Shown {
   fn text(self) -> Text {
@@ -19,6 +21,9 @@ pub Problem is Shown {
         "record {record} isn't a list of {count.with_noun("finite number", "finite numbers")}"
       :no_such_record(judgment, record) =>
         "judgment {judgment} names record {record}, which doesn't exist"
+      :no_such_record_in_question(question, record) =>
+        "question {question} names record {record}, which doesn't exist"
+      :negative_count(count) => "the count of questions can't be negative, but it's {count}"
     }
   }
 }
