@@ -9,8 +9,11 @@
 
 pub module
 
+import random
+
 import ./asking/pool
 import ./asking/question
+import ./asking/ranking
 import ./core/contradictions { Contradictions }
 import ./core/distance
 import ./core/findings
@@ -245,9 +248,9 @@ pub fn score(metric: Distance, records: [List<F64>], judgments: [Judgment]) -> S
   judging.score(metric, records, judgments)
 }
 
-// Returns `count` open questions, or all of them if there are fewer. A question is open if its
-// records are unlike each other, no chain of judgments settles it, and it isn't one to leave out.
-// The same arguments always give the same list.
+// Returns `count` open questions, most useful first, or all of them if there are fewer. A question
+// is open if its records differ by more than rounding noise, no chain of judgments settles it, and
+// it isn't one to leave out. The same arguments always give the same list.
 pub fn suggest(
   records: [List<F64>],
   judgments: [Judgment],
@@ -261,9 +264,49 @@ pub fn suggest(
   if count < 0 { fail :negative_count(count) }
   if count == 0 { return [] }
 
-  var questions = pool.gather(records, judgments, leave_out, count, options.seed)
+  var questions = pool.gather(records, judgments, leave_out, pool.size_for(count), options.seed)
+  if questions.size > 1 and not judgments.is_empty() {
+    ranking.rank(
+      edit questions,
+      count,
+      committee(records, feature_count, judgments, options),
+      records,
+    )
+  }
+
   questions.truncate(count)
   questions
+}
+
+// These were tuned on simulated judges. Members that train for longer choose worse questions.
+const committee_samples = 8
+const sample_percent = 80
+const max_sample_steps = 30
+
+// This keeps the whole committee about as quick to train as `learn` is on 100,000 judgments.
+const max_sample_size = 20_000
+
+// Distances that the judgments might lead to: plain distance, and what training makes of several
+// samples of them.
+fn committee(
+  records: [List<F64>],
+  feature_count: Size,
+  judgments: [Judgment],
+  options: Options,
+) -> List<Distance> fails Problem {
+  size = min((judgments.size * sample_percent).ceil_div(100), max_sample_size)
+  max_steps = min(options.max_steps, max_sample_steps)
+  var rng = random.new(options.seed), members: List<Distance> = [Distance.plain(feature_count)]
+  for _ in 0..committee_samples {
+    // A sample's order is random, so each projection starts from a different place.
+    sample = rng.sample(judgments, size)
+    [_, weighted, projected] =
+      train(records, feature_count, sample, Options { ..options, max_steps })
+    members.push(weighted)
+    members.push(projected)
+  }
+
+  members
 }
 
 // Returns the positions of the judgments that are held back, and of the others.

@@ -17,6 +17,9 @@ const scan_batch = 250_000
 // Drawing stops when it takes more tries than this to find a new question.
 const max_tries = 50
 
+// How many questions to gather, to choose `count` from. A huge count just means all of them.
+pub fn size_for(count: Int) -> Int { count.saturating_mul(4).saturating_add(3000) }
+
 // Returns `wanted` open questions in a random order, or all of them if there are fewer.
 pub fn gather(
   records: [List<F64>],
@@ -40,7 +43,8 @@ pub fn gather(
     ),
   }
 
-  var rng = random.new(seed)
+  // Each round draws afresh, or the rounds would use up the useful questions of a single pool.
+  var rng = random.stream(seed, judgments.size)
   pool.draw(records, among, wanted, edit rng)
   if pool.found.size < wanted { pool.scan(Triples.of(records, among), among, wanted) }
 

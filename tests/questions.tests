@@ -2,6 +2,7 @@ import json
 import similar { Judgment, Options, Problem, Question }
 
 import ../training/simulated
+import ./tangled { Steps }
 
 fn question(anchor: Int, first: Int, second: Int) -> Question { Question { anchor, first, second } }
 
@@ -123,4 +124,28 @@ test "the same input gives the same list, and another seed gives another" {
   given = similar.suggest(records, judgments, 10)
   expect given.size == 10 and given == similar.suggest(records, judgments, 10)
   expect given != similar.suggest(records, judgments, 10, options: Options { seed: 1 })
+}
+
+test "it asks about a record that no judgment names, if that would teach the most" {
+  // Only the last record differs in the second feature, so nothing says whether that matters.
+  records: List<List<F64>> =
+    List.filled_by(30, i => List.filled_by(2, feature => if feature == 0 { F64(i) } else { 0.0 }))
+  judgments = simulated.judgments(similar.Distance.plain(2), records, 40, 0)
+  given = similar.suggest(records + [[15.5, 100.0]], judgments, 5)
+  expect given.size == 5 and given.all(each => each.second == 30)
+}
+
+test "it fails if a distance leaves a float's range" {
+  records: List<List<F64>> = [[1e308], [0.0], [-1e308]]
+  expect similar.suggest(records, [closer(0, 1, 0, 2)], 5) fails :out_of_range
+}
+
+type Exponent = Int where -320 <= it <= 30
+
+test "records are never refused for having small numbers" (
+  exponents: [[Exponent; 2]; 8],
+  steps: Steps,
+) {
+  records = exponents.map(row => row.map(exponent => F64(10).pow(F64(exponent))))
+  expect similar.suggest(records, tangled.judgments(steps), 5) succeeds
 }
