@@ -60,6 +60,8 @@ fn in_sweep_order(node_count: Size, edges: [Link]) -> List<Link> {
   labels = components.labels
   roots = List.filled_by(node_count, node => Int(components.root_of(node)))
   var is_marked = List.filled(node_count, false)
+
+  // allow(slow-guard): the roots are checked only once.
   outward = forward.reversed().mark_reached(edit is_marked, roots, (a, b) => labels[a] == labels[b])
 
   gathers_at = positions_in(components.order)
