@@ -81,10 +81,18 @@ pub fn first_copies(records: [List<F64>]) -> List<Int> {
     }
   }
 
+  claim every i, record in records {
+    if record.all(x => x.is_finite()) { 0 <= result[i] <= i and records[result[i]] == record }
+  } by {
+    same_key_is_equal(record, records[result[i]])
+  }
+
   var seen = Map<List<u64>, Int>(), originals = List<Int>()
   for position, record in records {
     invariant originals.size == position
     invariant every i, original in originals { seen.get(key_of(records[i])) == original }
+    invariant every key, first in seen { 0 <= first < position and key_of(records[first]) == key }
+    invariant every i, original in originals { original <= i }
 
     originals.push(seen.get_or_insert(key_of(record), position))
   }
@@ -94,4 +102,8 @@ pub fn first_copies(records: [List<F64>]) -> List<Int> {
 
 fn key_of(record: [F64]) -> List<u64> {
   record.map(x => if x == 0.0 { u64(0) } else { x.bits() })  // -0 has other bits than 0.
+}
+
+proof fn same_key_is_equal(a: [F64], b: [F64]) {
+  claim if a.all(x => x.is_finite()) and key_of(a) == key_of(b) { a == b }
 }

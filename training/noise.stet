@@ -12,11 +12,27 @@ pub fn counts_as_equal(a: F64, b: F64) -> Bool { (a - b).abs() * 1e14 <= max(a.a
 pub fn are_unlike(a: [F64], b: [F64]) -> Bool {
   require a.size == b.size
 
+  claim result == differ_within(a, b, a.size)
+
   for i, x in a {
     if not counts_as_equal(x, b[i]) { return true }
   }
 
   false
+}
+
+// Whether there are records at both positions, and they differ by more than rounding noise.
+pub spec fn are_unlike_at(records: [List<F64>], a: Int, b: Int) -> Bool {
+  0 <= a < records.size
+    and 0 <= b < records.size
+    and differ_within(records[a], records[b], records[a].size)
+}
+
+// Whether one of the first `count` features has values that don't count as equal.
+pub spec fn differ_within(a: [F64], b: [F64], count: Int) -> Bool {
+  any i in 0..count {
+    i < a.size and i < b.size and not counts_as_equal(a[i], b[i])
+  }
 }
 
 // The difference between two records, with 0 wherever their values count as equal.
