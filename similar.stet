@@ -258,6 +258,33 @@ pub fn suggest(
   leave_out: [Question] = [],
   options: Options = Options {},
 ) -> List<Question> fails Problem {
+  spec originals = pairs.first_copies(records)
+
+  // Bad input is always refused, and the only failure for good input is `out_of_range`.
+  claim if records.size > 0
+      and is_well_formed(records, records[0].size, judgments)
+      and question.are_within(leave_out, records.size)
+      and count >= 0 {
+    succeeds or fails :out_of_range
+  } else {
+    fails
+  }
+
+  // Every question that's given is open, and none is there twice.
+  claim if succeeds {
+    result.all_distinct(asked => asked) and every asked in result {
+      pool.is_open(records, originals, judgments, leave_out, asked)
+    }
+  }
+
+  // There are never more than were asked for, and fewer only if no other is open.
+  claim if succeeds { result.size <= count }
+  claim if succeeds and result.size < count {
+    every asked: Question {
+      if pool.is_open(records, originals, judgments, leave_out, asked) { result.has(asked) }
+    }
+  }
+
   feature_count = records.first()?.size else fail :no_records
   judging.check(records, feature_count, judgments)
   question.check(leave_out, records.size)
@@ -294,6 +321,12 @@ fn committee(
   judgments: [Judgment],
   options: Options,
 ) -> List<Distance> fails Problem {
+  claim if succeeds {
+    result.all(member => member.feature_count == feature_count)
+  } else {
+    fails :out_of_range
+  }
+
   size = min((judgments.size * sample_percent).ceil_div(100), max_sample_size)
   max_steps = min(options.max_steps, max_sample_steps)
   var rng = random.new(options.seed), members: List<Distance> = [Distance.plain(feature_count)]

@@ -5,8 +5,8 @@ import random { Rng }
 
 import ../core/judging { Judgment }
 import ../core/pairs
-import ../training/noise { are_unlike }
-import ./chains { Chains }
+import ../training/noise { are_unlike, are_unlike_at }
+import ./chains { Chains, is_settled }
 import ./question { Question }
 import ./triples { Triples }
 
@@ -16,6 +16,37 @@ const scan_batch = 250_000
 
 // Drawing stops when it takes more tries than this to find a new question.
 const max_tries = 50
+
+// Whether a question is open, and written with first copies and the lower choice first. `originals`
+// has the position of each record's first copy.
+pub spec fn is_open(
+  records: [List<F64>],
+  originals: [Int],
+  judgments: [Judgment],
+  leave_out: [Question],
+  asked: Question,
+) -> Bool {
+  originals.get(asked.anchor) == asked.anchor
+    and originals.get(asked.first) == asked.first
+    and originals.get(asked.second) == asked.second
+    and is_askable(records, asked)
+    and not is_settled(originals, judgments, asked)
+    and not any other in leave_out { is_same(originals, other, asked) }
+}
+
+spec fn is_askable(records: [List<F64>], asked: Question) -> Bool {
+  asked.first < asked.second
+    and are_unlike_at(records, asked.anchor, asked.first)
+    and are_unlike_at(records, asked.anchor, asked.second)
+    and are_unlike_at(records, asked.first, asked.second)
+}
+
+// Whether `other` becomes `asked` if it names first copies, with its choices in either order.
+spec fn is_same(originals: [Int], other: Question, asked: Question) -> Bool {
+  (a, b) = (originals.get(other.first), originals.get(other.second))
+  originals.get(other.anchor) == asked.anchor
+    and ((a == asked.first and b == asked.second) or (a == asked.second and b == asked.first))
+}
 
 // How many questions to gather, to choose `count` from. A huge count just means all of them.
 pub fn size_for(count: Int) -> Int { count.saturating_mul(4).saturating_add(3000) }
@@ -28,46 +59,125 @@ pub fn gather(
   wanted: Int,
   seed: Int,
 ) -> List<Question> {
+  spec firsts = pairs.first_copies(records)
+
+  claim every asked in result { is_open(records, firsts, judgments, leave_out, asked) }
+  claim result.all_distinct(asked => asked)
+  claim every asked: Question {
+    if result.size < wanted and is_open(records, firsts, judgments, leave_out, asked) {
+      result.has(asked)
+    }
+  }
+
   originals = pairs.first_copies(records)
-  among = List.filled_by(records.size, i => Size(i)).filter(i => originals[i] == i)
-  var pool = Pool {
+  among = unrepeated(originals)
+  sieve = Sieve {
     judged: Chains.of(originals, judgments),
-    left_out: Set.of(
-      leave_out.map(
-        each => question.ordered(
-          originals[each.anchor],
-          originals[each.first],
-          originals[each.second],
-        )
-      )
-    ),
+    left_out: rewritten(originals, leave_out),
+  }
+
+  prove every asked: Question {
+    is_open(records, originals, judgments, leave_out, asked)
+      == (is_candidate(records, among, asked) and sieve.accepts(asked))
   }
 
   // Each round draws afresh, or the rounds would use up the useful questions of a single pool.
   var rng = random.stream(seed, judgments.size)
-  pool.draw(records, among, wanted, edit rng)
-  if pool.found.size < wanted { pool.scan(Triples.of(records, among), among, wanted) }
+  var found = sieve.draw(records, among, wanted, edit rng)
+  if found.size < wanted { sieve.scan(records, among, wanted, edit found) }
 
-  var questions = pool.found.keys()
+  var questions = found.keys()
   rng.shuffle(edit questions)
   questions.truncate(wanted)
   questions
 }
 
-type Pool { judged: Chains, left_out: Set<Question>, found: Set<Question> = Set() }
+// The positions of the first copies.
+fn unrepeated(originals: [Int]) -> List<Size> {
+  claim every i: Int { is_among(result, i) == (originals.get(i) == i) }
 
-// Keeps the questions that are neither settled nor left out.
-fn Pool.offer(edit self, batch: [Question]) {
-  @found.extend(@judged.unsettled(batch).filter(each => not @left_out.has(each)))
+  var positions = List<Size>()
+  for at, original in originals {
+    invariant every i: Int { is_among(positions, i) == (i < at and originals.get(i) == i) }
+
+    if original == at { positions.push(at) }
+  }
+
+  positions
 }
 
-fn Pool.draw(edit self, records: [List<F64>], among: [Size], wanted: Int, edit rng: Rng) {
-  while @found.size < wanted {
-    before = @found.size
-    draws = max(before, min_draws)
-    @offer(random_questions(records, among, draws, edit rng))
-    if (@found.size - before) * max_tries < draws { return }
+// The questions as they'd be given, with first copies and the lower choice first.
+fn rewritten(originals: [Int], questions: [Question]) -> Set<Question> {
+  claim every asked: Question {
+    if asked.first < asked.second {
+      result.has(asked) == any other in questions { is_same(originals, other, asked) }
+    }
   }
+
+  var set = Set<Question>()
+  for at, each in questions {
+    invariant every asked: Question {
+      if asked.first < asked.second {
+        set.has(asked) == any other in questions[..at] { is_same(originals, other, asked) }
+      }
+    }
+
+    set.add(question.ordered(originals[each.anchor], originals[each.first], originals[each.second]))
+  }
+
+  set
+}
+
+spec fn is_among(among: [Size], record: Int) -> Bool {
+  any each in among { each == record }
+}
+
+spec fn is_candidate(records: [List<F64>], among: [Size], asked: Question) -> Bool {
+  is_among(among, asked.anchor)
+    and is_among(among, asked.first)
+    and is_among(among, asked.second)
+    and is_askable(records, asked)
+}
+
+// Sifts out the questions that are settled or left out.
+type Sieve { judged: Chains, left_out: Set<Question> }
+
+spec fn Sieve.accepts(self, asked: Question) -> Bool {
+  not @judged.settles(asked) and not @left_out.has(asked)
+}
+
+fn Sieve.sift(self, batch: [Question], edit found: Set<Question>) {
+  claim every asked: Question {
+    found.has(asked) == ((old found).has(asked) or (batch.has(asked) and @accepts(asked)))
+  }
+
+  found.extend(@judged.unsettled(batch).filter(each => not @left_out.has(each)))
+}
+
+fn Sieve.draw(
+  self,
+  records: [List<F64>],
+  among: [Size],
+  wanted: Int,
+  edit rng: Rng,
+) -> Set<Question> {
+  claim @are_open(records, among, result)
+
+  var found = Set<Question>()
+  while found.size < wanted {
+    invariant @are_open(records, among, found)
+
+    before = found.size
+    draws = max(before, min_draws)
+    @sift(random_questions(records, among, draws, edit rng), edit found)
+    if (found.size - before) * max_tries < draws { break }
+  }
+
+  found
+}
+
+spec fn Sieve.are_open(self, records: [List<F64>], among: [Size], found: Set<Question>) -> Bool {
+  every asked in found { is_candidate(records, among, asked) and @accepts(asked) }
 }
 
 // A draw is dropped unless its three records are unlike each other.
@@ -77,35 +187,107 @@ fn random_questions(
   draws: Size,
   edit rng: Rng,
 ) -> List<Question> {
+  claim every asked in result { is_candidate(records, among, asked) }
+
   var drawn = List<Question>()
   for _ in 0..draws {
+    invariant every asked in drawn { is_candidate(records, among, asked) }
+
+    anchor = among[rng.below(among.size)]
     a = among[rng.below(among.size)]
     b = among[rng.below(among.size)]
-    c = among[rng.below(among.size)]
-    if are_unlike(records[a], records[b])
-        and are_unlike(records[a], records[c])
-        and are_unlike(records[b], records[c]) {
-      drawn.push(question.ordered(a, b, c))
+    (first, second) = (min(a, b), max(a, b))
+    if first != second
+        and are_unlike(records[anchor], records[first])
+        and are_unlike(records[anchor], records[second])
+        and are_unlike(records[first], records[second]) {
+      drawn.push(Question { anchor, first, second })
     }
   }
 
   drawn
 }
 
-// Offers every question, unless enough are found first.
-fn Pool.scan(edit self, unlike: Triples, among: [Size], wanted: Int) {
+// Sifts every question, unless enough are found first.
+fn Sieve.scan(self, records: [List<F64>], among: [Size], wanted: Int, edit found: Set<Question>) {
+  proved require @are_open(records, among, found)
+
+  claim @are_open(records, among, found)
+  claim every asked: Question {
+    if found.size < wanted and is_candidate(records, among, asked) and @accepts(asked) {
+      found.has(asked)
+    }
+  }
+
+  unlike = Triples.of(records, among)
   var batch = List<Question>()
-  for anchor in among {
-    for first in unlike.partners_of(anchor) {
-      seconds = unlike.completing(anchor, first).filter(second => first < second)
-      batch.append(seconds.map(second => Question { anchor, first, second }))
+  for i, anchor in among {
+    invariant @are_open(records, among, found)
+    invariant every asked in batch { is_candidate(records, among, asked) }
+    invariant every asked: Question {
+      if is_among(among[..i], asked.anchor)
+          and is_candidate(records, among, asked)
+          and @accepts(asked) {
+        found.has(asked) or batch.has(asked)
+      }
+    }
+
+    firsts = unlike.partners_of(anchor)
+    prove every asked: Question {
+      if asked.anchor == anchor and is_candidate(records, among, asked) {
+        is_among(firsts, asked.first)
+      }
+    }
+
+    for j, first in firsts {
+      invariant @are_open(records, among, found)
+      invariant every asked in batch { is_candidate(records, among, asked) }
+      invariant every asked: Question {
+        if (is_among(among[..i], asked.anchor)
+              or (asked.anchor == anchor and is_among(firsts[..j], asked.first)))
+            and is_candidate(records, among, asked)
+            and @accepts(asked) {
+          found.has(asked) or batch.has(asked)
+        }
+      }
+
+      more = completed(unlike, anchor, first)
+      prove firsts.has(first) and unlike.has_unlike(anchor, first) and among.has(first)
+      prove every asked in more { is_candidate(records, among, asked) }
+      prove every asked: Question {
+        if asked.anchor == anchor and asked.first == first and is_candidate(records, among, asked) {
+          more.has(asked)
+        }
+      }
+
+      batch.append(more)
       if batch.size >= scan_batch {
-        @offer(batch)
+        @sift(batch, edit found)
         batch.clear()
-        if @found.size >= wanted { return }
+        if found.size >= wanted { return }
       }
     }
   }
 
-  @offer(batch)
+  @sift(batch, edit found)
+}
+
+// The questions with this anchor and first choice, and a second that's unlike both.
+fn completed(unlike: Triples, anchor: Size, first: Size) -> List<Question> {
+  claim every asked in result {
+    asked.anchor == anchor and asked.first == first and first < asked.second and any second: Size {
+      second == asked.second
+        and unlike.has_unlike(anchor, second)
+        and unlike.has_unlike(first, second)
+    }
+  }
+
+  claim every second: Size {
+    if first < second and unlike.has_unlike(anchor, second) and unlike.has_unlike(first, second) {
+      result.has(Question { anchor, first, second })
+    }
+  }
+
+  seconds = unlike.completing(anchor, first).filter(second => first < second)
+  seconds.map(second => Question { anchor, first, second })
 }

@@ -25,8 +25,21 @@ pub fn ordered(anchor: Int, a: Int, b: Int) -> Question {
   Question { anchor, first: min(a, b), second: max(a, b) }
 }
 
+// Whether the questions only name records that exist.
+pub spec fn are_within(questions: [Question], record_count: Int) -> Bool {
+  every question in questions {
+    0 <= question.anchor < record_count
+      and 0 <= question.first < record_count
+      and 0 <= question.second < record_count
+  }
+}
+
 pub fn check(questions: [Question], record_count: Size) fails Problem {
+  claim succeeds == are_within(questions, record_count)
+
   for position, question in questions {
+    invariant are_within(questions[..position], record_count)
+
     for record in [question.anchor, question.first, question.second] {
       if not (0 <= record < record_count) { fail :no_such_record_in_question(position, record) }
     }

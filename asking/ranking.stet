@@ -9,6 +9,7 @@ import math
 
 import ../core/distance { Distance }
 import ../core/problem { Problem }
+import ../core/vector
 import ./question { Question }
 
 // The contrast between two distances, (a - b) / (a + b), at which a member is fairly sure, and the
@@ -21,13 +22,14 @@ const answer_variance = 0.25
 const max_compared = 5000
 
 // Puts the most useful questions first. The order is only worked out for the first `count`.
-pub fn rank(edit questions: [Question], count: Int, committee: [Distance], records: [List<F64>])
+pub fn rank(edit questions: List<Question>, count: Int, committee: [Distance], records: [List<F64>])
     fails Problem {
+  claim is_permutation(questions, old questions)
+  claim if can_measure(committee, records) { succeeds or fails :out_of_range }
+
   if questions.size > max_compared {
-    by_dispute = questions
-      .map(each => (-dispute(votes_on(each, committee, records)), each))
-      .sorted_by(each => each.0)
-    for i, each in by_dispute { questions[i] = each.1 }
+    disputes = questions.map(each => (each, dispute(votes_on(each, committee, records))))
+    questions = disputes.sorted_by(each => -each.1).map(each => each.0)
   }
 
   var votes = questions.first_items(max_compared).map(each => votes_on(each, committee, records))
@@ -39,9 +41,17 @@ pub fn rank(edit questions: [Question], count: Int, committee: [Distance], recor
   }
 }
 
+pub spec fn can_measure(committee: [Distance], records: [List<F64>]) -> Bool {
+  every member in committee {
+    every record in records { vector.is_valid(record, member.feature_count) }
+  }
+}
+
 // Each member's vote, less the mean of them all.
 fn votes_on(asked: Question, committee: [Distance], records: [List<F64>]) -> List<F64>
     fails Problem {
+  claim if can_measure(committee, records) { succeeds or fails :out_of_range }
+
   votes = committee.map(
     member => vote(
       member.between(records[asked.anchor], records[asked.first]),
