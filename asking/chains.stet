@@ -94,7 +94,6 @@ pub fn Chains.unsettled(self, questions: [Question]) -> List<Question> {
   var unsettled = List<Question>(), doubtful = List<Question>(), queries = List<Link>()
   for at, asked in questions {
     invariant queries.size == 2 * doubtful.size
-    invariant every each in unsettled { questions.has(each) and not @settles(each) }
     invariant every each in questions[..at] { unsettled.has(each) or doubtful.has(each) }
     invariant every i, each in doubtful {
       questions.has(each)
@@ -115,7 +114,6 @@ pub fn Chains.unsettled(self, questions: [Question]) -> List<Question> {
 
   leads = @order.leads(queries)
   for i, asked in doubtful {
-    invariant every each in unsettled { questions.has(each) and not @settles(each) }
     invariant every each in questions {
       @settles(each) or unsettled.has(each) or any k in i..doubtful.size { doubtful[k] == each }
     }

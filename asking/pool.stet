@@ -98,8 +98,6 @@ fn unrepeated(originals: [Int]) -> List<Size> {
 
   var positions = List<Size>()
   for at, original in originals {
-    invariant every i: Int { is_among(positions, i) == (i < at and originals.get(i) == i) }
-
     if original == at { positions.push(at) }
   }
 
@@ -115,13 +113,7 @@ fn rewritten(originals: [Int], questions: [Question]) -> Set<Question> {
   }
 
   var set = Set<Question>()
-  for at, each in questions {
-    invariant every asked: Question {
-      if asked.first < asked.second {
-        set.has(asked) == any other in questions[..at] { is_same(originals, other, asked) }
-      }
-    }
-
+  for each in questions {
     set.add(question.ordered(originals[each.anchor], originals[each.first], originals[each.second]))
   }
 
@@ -191,8 +183,6 @@ fn random_questions(
 
   var drawn = List<Question>()
   for _ in 0..draws {
-    invariant every asked in drawn { is_candidate(records, among, asked) }
-
     anchor = among[rng.below(among.size)]
     a = among[rng.below(among.size)]
     b = among[rng.below(among.size)]

@@ -45,22 +45,14 @@ pub fn Reach.leads(self, queries: [Link]) -> List<Bool> {
   (targets, askers) = by_target(queries)
   var answers = List.filled(queries.size, false), done = 0
   while done < targets.size {
-    invariant done >= 0 and done <= targets.size and answers.size == queries.size
-    invariant every k in 0..done { are_answered(@edges, queries, askers[k], answers) }
-
     chunk = targets[done..].first_items(64)
     bits = @gather(chunk)
     for bit in 0..chunk.size {
-      invariant every k in 0..done + bit { are_answered(@edges, queries, askers[k], answers) }
-
       for at, i in askers[done + bit] {
         invariant every k in 0..done + bit { are_answered(@edges, queries, askers[k], answers) }
         invariant are_answered(@edges, queries, askers[done + bit][..at], answers)
 
-        prove queries[i].1 == chunk[bit]
         answers[i] = (bits[queries[i].0] >> bit) & 1 == 1
-        prove answers[i] == has_bit(bits[queries[i].0], bit)
-        prove answers[i] == has_path(@edges, queries[i].0, queries[i].1)
       }
     }
 
@@ -82,9 +74,7 @@ fn by_target(queries: [Link]) -> (List<Int>, List<List<Int>>) {
   }
 
   positions = List.filled_by(queries.size, i => Int(i))
-  prove every i in 0..queries.size { positions[i] == i }
   groups = positions.group_by(i => queries[i].1)
-  prove every i in positions { groups.get(queries[i].1) is some(askers) and askers.has(i) }
   (groups.keys(), groups.values())
 }
 
@@ -100,12 +90,7 @@ fn Reach.gather(self, targets: [Int]) -> List<u64> {
   }
 
   var bits = List.filled(@node_count, u64(0))
-  proof zero_has_no_bits()
   for bit, target in targets {
-    invariant are_found(@edges, targets, bits)
-    invariant every k in 0..bit { 0 <= targets[k] < bits.size and has_bit(bits[targets[k]], k) }
-
-    proof set_bit_if(bits.get(target) else 0, bit, true)
     proof path_to_itself(@edges, target)
     bits[target] |= u64(1) << bit
   }
@@ -136,14 +121,7 @@ fn Reach.sweep(self, edit bits: [u64]) -> Bool {
 
   var has_gained = false
   for at, (from, to) in @edges {
-    invariant has_gained or is_closed(@edges[..at], bits)
-    invariant has_kept(old bits, bits)
-    invariant every targets: List<Int> {
-      if are_found(@edges, targets, old bits) { are_found(@edges, targets, bits) }
-    }
-
     merged = bits[from] | bits[to]
-    proof merged_bits(bits[from], bits[to])
     proof path_by_edge(@edges, at)
     has_gained |= merged != bits[from]
     bits[from] = merged

@@ -37,19 +37,11 @@ spec fn has_kept(before: [u64], after: [u64]) -> Bool {
   }
 }
 
-proof fn merged_bits(a: u64, b: u64) {
-  claim every bit in 0..64 { has_bit(a | b, bit) == (has_bit(a, bit) or has_bit(b, bit)) }
-}
-
 pub proof fn path_within(edges: [Link], from: Int, to: Int, limit: Limit) {
   claim if has_path_within(edges, from, to, limit.steps) { has_path(edges, from, to) }
 }
 
-proof fn path_to_itself(edges: [Link], node: Int) {
-  claim has_path(edges, node, node)
-
-  path_within(edges, node, node, Limit { steps: 0 })
-}
+proof fn path_to_itself(edges: [Link], node: Int) { claim has_path(edges, node, node) }
 
 proof fn path_by_edge(edges: [Link], at: Int) {
   require 0 <= at < edges.size

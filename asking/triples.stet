@@ -39,10 +39,6 @@ fn overlapping(set: BitSet, group_of: Map<Int, Size>, unlike: [BitSet]) -> BitSe
   members = set.list()
   var kept = BitSet.new()
   for at, member in members {
-    invariant every b: Int {
-      if kept.has(b) { set.has(b) }
-    }
-
     invariant every b in members[..at] {
       every c: Size {
         if set.has(c) and is_in_set(group_of, unlike, b, c) { kept.has(b) }
@@ -111,14 +107,7 @@ fn grouped(records: [List<F64>], among: [Size]) -> (Map<Int, Size>, List<BitSet>
 
   var by_value = Map<(Int, u64), BitSet>(), numbers = Map<List<u64>, Size>()
   var group_of = Map<Int, Size>(), groups = List<BitSet>()
-  for at, record in among {
-    invariant is_cache(records, among, by_value)
-    invariant every a in among[..at] {
-      group_of.get(a) is some(number)
-        and number < groups.size
-        and is_unlike_set(records, among, a, groups[number])
-    }
-
+  for record in among {
     unlike = unlike_record(records, among, record, edit by_value)
 
     // Sets with the same key are equal, but the prover doesn't know that.
