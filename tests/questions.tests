@@ -149,3 +149,12 @@ test "records are never refused for having small numbers" (
   records = exponents.map(row => row.map(exponent => F64(10).pow(F64(exponent))))
   expect similar.suggest(records, tangled.judgments(steps), 5) succeeds
 }
+
+test "training's options affect the choice, and nothing is held back from it" {
+  records = simulated.records(20, 3, 0)
+  judgments = simulated.judgments(similar.Distance.plain(3), records, 30, 0)
+  given = similar.suggest(records, judgments, 10)
+  options = each(Options { margin: 2.0 }, Options { max_axes: 1 }, Options { max_steps: 1 })
+  expect similar.suggest(records, judgments, 10, [], options) != given
+  expect similar.suggest(records, judgments, 10, [], Options { held_back_percent: 90 }) == given
+}
