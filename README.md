@@ -1,6 +1,6 @@
 # similar
 
-A Stet package that learns a distance between numeric records from judgments such as "A is more like B than C". It fits a weight for each feature and a small linear projection, and tests both against plain (Euclidean) distance on judgments that it held back. You get the winner, the influential features, and the judgments that it can't reconcile.
+A Stet package that learns a distance between numeric records from judgments such as "A is more like B than C". It fits a weight for each feature and a small linear projection, and tests both against plain (Euclidean) distance on judgments that it held back. You get the winner, the influential features, and the judgments that it can't reconcile. It can also suggest which questions to ask next.
 
 Add it to your program with `stet add PATH/TO/THIS/FOLDER local/similar`.
 
@@ -30,6 +30,48 @@ fn main() {
 
 demo/main.stet is a fuller example, with a contradiction and a saved distance. Records, features and judgments are named by their positions, from 0. Features needn't be scaled first. A marker such as -9999 is taken as a number, so fill in the unknown values of a feature that may matter.
 
+## Choosing what to ask
+
+If a person has to give each judgment, work in rounds. `similar.suggest(records, judgments, count)` returns `count` open questions, most useful first, or all of them if there are fewer. You can start with no judgments, and the first round is then random.
+
+```stet
+import local/similar { Choice, Distance, Judgment, Question }
+
+// `ask` finds out whether `question.anchor` is more like `question.first` or `question.second`, and
+// returns `:first` or `:second`.
+fn interview(records: [List<F64>], ask: fn(Question) -> Choice) -> Distance {
+  var judgments = List<Judgment>()
+  for _ in 0..5 {
+    questions = similar.suggest(records, judgments, 30)
+    for question in questions { judgments.push(question.answer(ask(question))) }
+  }
+
+  similar.learn(records, judgments).distance
+}
+```
+
+To leave some questions out, such as those still out with a judge, or to give the options that you learn with, write `similar.suggest(records, judgments, 30, leave_out, options)`. You can make a question yourself, as in `Question { anchor: 0, first: 1, second: 2 }`, save it with `json.encode`, and load it with `json.decode<similar.Question>`.
+
+Two questions are the same if they compare the same two pairs, and exactly equal records count as one. Each that you're given names the first copy of each record, and has the lower position as its first choice. A question is open unless:
+
+- Two of its three records are equal, or differ only by rounding noise.
+- A chain of one or more judgments leads from either of its pairs to the other, each one's farther pair being the next one's closer pair. Any judgment can be in a chain, unless its farther pair is of exactly equal records.
+- It's the same as one to leave out.
+
+The package trains distances on several samples of your judgments, and picks the questions that they disagree on most, while avoiding several about the same disagreement. In simulated studies of 80 records with ten features, five rounds of 30 questions gave a distance that was wrong on this share of new triplets. Each figure is the mean of 200 studies, from test/useful.stet.
+
+| The judge goes by | and | Random triplets | Suggested |
+|-|-|-:|-:|
+| three weights | reverses one answer in ten | 4.9% | 2.1% |
+| three weights | is unsure about close calls | 6.1% | 2.8% |
+| a projection on two axes | reverses one answer in ten | 23.1% | 16.6% |
+| a projection on two axes | is unsure about close calls | 17.5% | 9.8% |
+| plain distance | reverses one answer in ten | 0.09% | 0.04% |
+
+**Chosen questions are harder than random ones, so the scores on them understate how good the distance is.** That goes for the held-back scores too. For a fair figure, collect some random triplets as well, keep them out of learning, and use `similar.score`.
+
+A round of that study takes a few hundredths of a second. With 10,000 records of 50 features and 100,000 judgments, 100 questions took about as long as learning did, and up to five times as long when hardly any were open. Listing all 3.9 million questions of 200 records took 42 seconds and 510 MB.
+
 ## Rounding noise
 
 In training, the two values that a pair has for a feature count as equal when they differ by no more than 1e-14 times the larger of their absolute values, as 0.3 and 0.1 + 0.2 do. A feature that differs only in this way within the training pairs, such as a total of proportions, gets a weight of exactly zero, and a coefficient of exactly zero on every axis. A judgment whose farther pair differs only in this way has no vote in training, but still counts in the scores.
@@ -39,7 +81,7 @@ The numbers alone can't always tell noise from a real difference, so the rule ha
 - Real differences that are so small beside their values, such as 1e15 against 1e15 + 1, are lost, unless you first subtract the offset.
 - Noise around zero, such as 0 against 1e-16, still counts as a difference.
 
-The rule is for training alone. `between`, `transform`, plain distance, saved distances and the scores use the numbers exactly as given. Records have to be exactly equal to count as one, in contradictions and in what's held back.
+The rule is only for training and for choosing questions. `between`, `transform`, plain distance, saved distances and the scores use the numbers exactly as given. Records have to be exactly equal to count as one, in contradictions and in what's held back.
 
 ## The report
 
@@ -57,7 +99,7 @@ With few judgments, a win on the held-back ones can be luck, so look at `candida
 
 A `Distance` has `between(a, b)`, and `transform(record)`, which gives coordinates for a plot or a nearest-neighbor index. Two points are as far apart as `between` says, except for rounding, which grows with their distance from the origin. Its coefficients are in `model`, and a learned one's overall scale means nothing. Save it with `json.encode`, and load it with `json.decode<similar.Distance>`. `similar.score(distance, records, judgments)` tries it on new judgments.
 
-A call fails with a `Problem` if there are no records to learn from, a record has the wrong size or a number that isn't finite, a judgment names a missing record, or the arithmetic leaves a float's range.
+A call fails with a `Problem` if there are no records to learn from, a record has the wrong size or a number that isn't finite, a judgment names a missing record, or the arithmetic leaves a float's range. After checking the records and judgments, `suggest` also refuses a question to leave out that names a missing record, and then a negative count.
 
 ## Options
 
@@ -71,6 +113,8 @@ Pass them last, as in `similar.learn(records, judgments, similar.Options { max_a
 | `max_steps` | 100 | The limit for each of training's three stages. |
 | `seed` | 0 | Decides what's held back, and where the projection starts. The same input always gives the same report. |
 
+`suggest` holds nothing back, and trains for at most 30 steps a stage. Its `seed` decides which questions are considered, and the same input always gives the same list.
+
 With 50 features, bench/main.stet took about 2 seconds for 100,000 judgments, and 23 seconds and 830 MB for a million. If some of a feature's differences are over 30 times its median one, training is repeated, at most twice, with that feature starting out small.
 
 ## What's proved
@@ -78,13 +122,15 @@ With 50 features, bench/main.stet took about 2 seconds for 100,000 judgments, an
 These hold for floats as they really round, and for every call that returns or fails.
 
 - Every distance gives the same answer in both directions, and never a negative, infinite or NaN one. Any well-formed record is accepted and is at zero from itself.
-- `learn`, `score` and `between` always refuse bad input, and their only failure for good input is `out_of_range`. When that happens is only tested: `learn` accepts generated records of numbers up to 1e30, however small some are.
+- `learn`, `suggest`, `score` and `between` always refuse bad input, and their only failure for good input is `out_of_range`. When that happens is only tested: `learn` and `suggest` accept generated records of numbers up to 1e30, however small some are.
 - The report's `score`, each candidate's two scores, and the result of `similar.score` are what you'd get by counting with `between`.
 - The candidates are plain distance, the weights and the projection. The returned distance is the first of them to satisfy the most held-back judgments, so a learned one has to beat plain distance outright.
 - `held_back` has real positions, ascending and with no repeats. Every repeat or reversal of a held-back judgment is held back too, even if it names copies of the records.
 - Training gets exactly the other judgments. Change the held-back judgments, or the records that only they name, and as long as the same positions are held back, the three candidates' distances are the same to the last bit. Which positions are held back is only tested.
 - A feature whose values count as equal in every training pair has a weight of zero, and a coefficient of zero on every axis. That the limit for counting as equal is exactly 1e-14 is only tested.
 - Every judgment that the distance doesn't satisfy is in `unreconciled`, none is there twice, and no satisfied one is called unexplained. Each finding's `outcome` is what `between` gives for its two pairs.
+- Every suggested question is open, names first copies and has the lower choice first, and none is there twice. Noise is judged by the same test as in training, whose limit is only tested.
+- `suggest` never gives more questions than you asked for, and gives fewer only if no other is open.
 
 ## What's only tested
 
@@ -94,6 +140,7 @@ These hold for floats as they really round, and for every call that returns or f
 - That each option has its effect, that the right share is held back, and that the answers given don't affect which.
 - Which judgments are contradictory, and that `contradiction_with` gives a smallest contradiction. The graph library's search for cycles isn't proved, so `learn` is compared with slow models on generated judgments of eight records, and tried on rings of up to 10,000.
 - The features' shares, and the order of `features` and `unreconciled`.
+- That suggested questions lead to a better distance than random ones, their order, and how long they take. Which `Problem` bad input gets, that an answer makes the right judgment, and that a saved question loads unchanged.
 - That no call panics. Indexes inside the package that the compiler doesn't prove are checked at run time.
 
-`stet test --scripts` also runs test/large.stet, which learns from 100,000 judgments of 50 features.
+`stet test --scripts` also runs test/large.stet, which learns from 100,000 judgments of 50 features, test/useful.stet, which runs the studies above, and test/waiting.stet, which times `suggest` at full size.
