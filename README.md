@@ -58,7 +58,7 @@ Two questions are the same if they compare the same two pairs, and exactly equal
 - A chain of one or more judgments leads from either of its pairs to the other, each one's farther pair being the next one's closer pair. Any judgment can be in a chain, unless its farther pair is of exactly equal records.
 - It's the same as one to leave out.
 
-The package trains distances on several samples of your judgments, and picks the questions that they disagree on most, while avoiding several about the same disagreement. In simulated studies of 80 records with ten features, five rounds of 30 questions gave a distance that was wrong on this share of new triplets. Each figure is the mean of 200 studies, from test/useful.stet.
+The package trains distances on several samples of your judgments, and picks the questions that they disagree on most, while avoiding several about the same disagreement. In simulated studies of 80 records with ten features, five rounds of 30 questions gave a distance that was wrong on this share of new triplets. Each figure is the mean of 200 studies, from slow/useful.stet.
 
 | The judge goes by | and | Random triplets | Suggested |
 |-|-|-:|-:|
@@ -143,4 +143,4 @@ These hold for floats as they really round, and for every call that returns or f
 - That suggested questions lead to a better distance than random ones, their order, and how long they take. Which `Problem` bad input gets, that an answer makes the right judgment, and that a saved question loads unchanged.
 - That no call panics. Indexes inside the package that the compiler doesn't prove are checked at run time.
 
-`stet test --scripts` also runs test/large.stet, which learns from 100,000 judgments of 50 features, test/useful.stet, which runs the studies above, and test/waiting.stet, which times `suggest` at full size.
+`stet test --scripts` also runs test/large.stet, which learns from 100,000 judgments of 50 features, test/useful.stet, which runs 50 of the studies above for each judge, and test/waiting.stet, which times `suggest` at full size. The scripts in slow/ run all 200, and the hardest timing cases. Run those by hand, after `stet build`.

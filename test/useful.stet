@@ -1,40 +1,7 @@
-// Checks that suggested questions lead to a better distance than as many random triplets do, by the
-// mean error over 200 studies of each judge.
+// Compares suggested questions with random ones. slow/useful.stet runs all 200 studies.
 
-import math
-import parallel
-
-import ../bench/study { Judge, Source }
-
-const study_count = 200
+import ../bench/gains
 
 fn main() -> u8 {
-  var has_failed = false
-  for judge in [
-    Judge { goes_by: :weights, flaw: :reversing },
-    Judge { goes_by: :weights, flaw: :unsure },
-    Judge { goes_by: :projection, flaw: :reversing },
-    Judge { goes_by: :projection, flaw: :unsure },
-    Judge { goes_by: :plain, flaw: :reversing },
-  ] {
-    (suggested, at_random) = (mean_error(judge, :suggested), mean_error(judge, :at_random))
-    has_passed = if judge.goes_by == :plain {
-      suggested < 2.0
-    } else {
-      suggested <= 0.85 * at_random
-    }
-
-    if not has_passed { has_failed = true }
-    errors = "{suggested.to_fixed(2)}% wrong, against {at_random.to_fixed(2)}% at random"
-    Console.print(
-      "{if has_passed { "ok" } else { "FAILED" }}: {judge.goes_by}, {judge.flaw}: {errors}"
-    )
-  }
-
-  if has_failed { 1 } else { 0 }
-}
-
-fn mean_error(judge: Judge, source: Source) -> F64 {
-  seeds = List.filled_by(study_count, seed => Int(seed))
-  math.sum(parallel.map(seeds, seed => study.error(judge, source, seed))) / F64(study_count)
+  if gains.check(50) { 0 } else { 1 }
 }
