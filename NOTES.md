@@ -17,6 +17,8 @@ None.
 8. Nothing but that noise is dropped: a training pair that has none is used exactly as I gave it.
 9. Every question that I'm given is open, and none is there twice. README.md says which are open.
 10. I'm given fewer questions than I asked for only if no other is open, and never more.
+11. No learned distance uses more features than my limit.
+12. A limit that's at least the number of features gives exactly the report that no limit gives.
 
 ## Other rules that a user would notice
 - One more held-back judgment is enough for a learned distance to be "better" than the plain one.
@@ -37,6 +39,10 @@ None.
 - A feature whose differences are far below 1e-250 may get less weight than it deserves.
 - In the features' shares, a pair counts in proportion to its distance, but the longest tenth of the
   pairs count no more than the next.
+- The shares that decide which features a limit keeps are over the training pairs alone, because of
+  rule 5. The report's are over all the judged pairs, so a close call can go the other way.
+- Those shares are worked out once, before anything is dropped, and only exactly equal ones tie.
+- The limit is applied before the candidates are tested, so it can change which one wins.
 - Every record has to be well formed, even if no judgment names it.
 - With no judgments, the questions are picked at random, by the seed.
 - "Most useful" is an estimate, among a random sample of the open questions. So asking for more
