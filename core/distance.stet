@@ -55,6 +55,24 @@ pub fn Distance.kind(self) -> Kind {
   }
 }
 
+// The same distance, with zero for each coefficient of a feature that isn't kept. Plain distance
+// has no coefficients, so it stays as it is.
+pub fn Distance.keeping(self, is_kept: [Bool]) -> Distance {
+  require is_kept.size == @feature_count
+
+  model: Model = match @model {
+    :plain => :plain
+    :weights(weights) => :weights(masked(weights, is_kept))
+    :projection(axes) => :projection(axes.map(axis => masked(axis, is_kept)))
+  }
+
+  Distance { feature_count: @feature_count, model }
+}
+
+fn masked(coefficients: [F64], is_kept: [Bool]) -> List<F64> {
+  List.filled_by(coefficients.size, i => if is_kept[i] { coefficients[i] } else { 0.0 })
+}
+
 // The distance between two records. It fails if either isn't `feature_count` finite numbers, or if
 // the arithmetic overflows.
 pub fn Distance.between(self, a: [F64], b: [F64]) -> F64 fails Problem {

@@ -1,4 +1,4 @@
-// Ranks the features by how much they move a distance.
+// Ranks the features by how much they move a distance, and drops those that move it least.
 
 import ./distance { Distance }
 import ./judging { Judgment, Outcome }
@@ -11,8 +11,8 @@ import ./vector
 // tenth count no more than the next, so that a wild record can't decide the ranking.
 pub data Influence { feature: Size, share: F64 }
 
-// Returns every feature, most influential first. The shares add up to 1, unless no feature moves
-// any judged pair, and then they're all 0.
+// Returns every feature, most influential first, and by position if they tie. The shares add up to
+// 1, unless no feature moves any judged pair, and then they're all 0.
 pub fn rank(metric: Distance, records: [List<F64>], judgments: [Judgment]) -> List<Influence>
     fails Problem {
   gains = List.filled_by(metric.feature_count, feature => gain(metric, feature))
@@ -38,6 +38,24 @@ pub fn rank(metric: Distance, records: [List<F64>], judgments: [Judgment]) -> Li
   if total_weight == 0.0 { return ranking }
   for edit entry in ranking { entry.share /= total_weight }
   ranking.sorted_by(entry => -entry.share)
+}
+
+// Keeps a distance's `count` most influential features over these judgments, and drops the rest. A
+// tie goes to the lower position.
+pub fn keep_top(
+  metric: Distance,
+  count: Int,
+  records: [List<F64>],
+  judgments: [Judgment],
+) -> Distance fails Problem {
+  require count >= 0
+
+  if count >= metric.feature_count { return metric }
+
+  ranking = rank(metric, records, judgments)
+  var is_kept = List.filled(metric.feature_count, false)
+  for place in 0..count { is_kept[ranking[place].feature] = true }
+  metric.keeping(is_kept)
 }
 
 // The longest distance outside the top tenth, leaving out zeros. It's 0 if they're all 0.

@@ -48,3 +48,32 @@ test "one wild record doesn't decide the ranking" {
   top = rank(Distance.plain(2), judged, judgments)[0]
   expect top.feature == 0 and top.share > 0.9
 }
+
+fn top(metric: Distance, count: Int) -> Distance {
+  keep_top(metric, count, records, [Judgment.triplet(0, 2, 1)])
+}
+
+test "the features with the largest shares are kept, and not the largest coefficients" {
+  weights = Distance.weighted([1.0, 0.001, 0.1])
+  expect top(weights, 1) == Distance.weighted([0.0, 0.001, 0.0])
+  expect top(weights, 2) == Distance.weighted([1.0, 0.001, 0.0])
+  expect top(weights, each(3, 4, Int.max_value())) == weights
+}
+
+test "a projection keeps the same features on every axis" {
+  projection = Distance.projected(3, [[0.1, 0.001, -0.2], [-0.9, 0.0, 0.1]])
+  expect top(projection, 1) == Distance.projected(3, [[0.0, 0.001, 0.0], [0.0, 0.0, 0.0]])
+  expect top(projection, 2) == Distance.projected(3, [[0.1, 0.001, 0.0], [-0.9, 0.0, 0.0]])
+}
+
+test "a tie goes to the lower position, even if every share is zero" {
+  // There are enough features that an unstable sort would show.
+  judged = [List.filled(100, 0.0), List.filled_by(100, i => F64(1 + i % 2))]
+  metric = Distance.weighted(List.filled(100, 1.0))
+  expect keep_top(metric, 3, judged, [Judgment.triplet(0, 0, 1)])
+    == Distance.weighted(List.filled_by(100, i => if i is 1 | 3 | 5 { 1.0 } else { 0.0 }))
+  expect keep_top(metric, 3, judged, [])
+    == Distance.weighted(List.filled_by(100, i => if i < 3 { 1.0 } else { 0.0 }))
+}
+
+test "plain distance has nothing to drop" { expect top(Distance.plain(3), 1) == Distance.plain(3) }
