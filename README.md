@@ -112,6 +112,7 @@ Pass them last, as in `similar.learn(records, judgments, similar.Options { max_a
 | `max_axes` | 4 | The size of the projection. |
 | `max_steps` | 100 | The limit for each of training's three stages. |
 | `seed` | 0 | Decides what's held back, and where the projection starts. The same input always gives the same report. |
+| `max_features` | no limit | The most features that a learned distance may use, from 1. |
 
 `suggest` holds nothing back, and trains for at most 30 steps a stage. Its `seed` decides which questions are considered, and the same input always gives the same list.
 

@@ -57,6 +57,8 @@ pub data Options {
   max_steps: Positive = 100,
   // Decides which judgments are held back, and where the projection starts.
   seed: Int = 0,
+  // Each learned distance keeps this many of its most influential features, and drops the rest.
+  max_features: Positive = Int.max_value(),
 }
 
 // A distance that was considered, and how it did on the two sets of judgments.
@@ -125,7 +127,7 @@ pub fn learn(records: [List<F64>], judgments: [Judgment], options: Options = Opt
 
   // The candidates are what training makes of exactly the judgments that weren't held back.
   claim if succeeds {
-    trained = train(records, records[0].size, result.not_held_back(judgments), options)
+    trained = train_within_limit(records, records[0].size, result.not_held_back(judgments), options)
     every i, candidate in result.candidates { identical(candidate.distance, trained[i]) }
   }
 
@@ -213,7 +215,7 @@ pub fn learn(records: [List<F64>], judgments: [Judgment], options: Options = Opt
   training = picked(judgments, others)
   testing = picked(judgments, held_back)
 
-  [plain, weighted, projected] = train(records, feature_count, training, options)
+  [plain, weighted, projected] = train_within_limit(records, feature_count, training, options)
   candidates = [
     assess(plain, records, training, testing),
     assess(weighted, records, training, testing),
@@ -362,7 +364,23 @@ fn picked(judgments: [Judgment], positions: [Int]) -> List<Judgment> {
   positions.map(i => judgments[i])
 }
 
-// Returns the candidates' distances. It's never given the held-back judgments.
+// Returns the candidates' distances. It's never given the held-back judgments, so they have no say
+// in which features are kept either.
+fn train_within_limit(
+  records: [List<F64>],
+  feature_count: Size,
+  training: [Judgment],
+  options: Options,
+) -> [Distance; 3] fails Problem {
+  [plain, weighted, projected] = train(records, feature_count, training, options)
+  [
+    plain,
+    influence.keep_top(weighted, options.max_features, records, training),
+    influence.keep_top(projected, options.max_features, records, training),
+  ]
+}
+
+// Returns plain distance, the weights and the projection, with no limit on their features.
 fn train(
   records: [List<F64>],
   feature_count: Size,

@@ -10,8 +10,14 @@ fn learned(options: Options) -> Report {
 }
 
 test "the defaults are the ones in README.md" {
-  expect Options {}
-    == Options { margin: 0.2, held_back_percent: 25, max_axes: 4, max_steps: 100, seed: 0 }
+  expect Options {} == Options {
+    margin: 0.2,
+    held_back_percent: 25,
+    max_axes: 4,
+    max_steps: 100,
+    seed: 0,
+    max_features: Int.max_value(),
+  }
 }
 
 test "the same input gives the same report" {
