@@ -3,6 +3,9 @@
 import json
 import similar { Distance, Judgment, Options, Report }
 
+import ../core/influence
+import ../training/simulated
+
 fn limited(records: [List<F64>], judgments: [Judgment], max_features: similar.Positive) -> Report {
   similar.learn(records, judgments, Options { max_features })
 }
@@ -140,4 +143,83 @@ test "suggested questions don't depend on the limit" {
   judgments = weighted_judgments()[..100]
   given = similar.suggest(unevenly_scaled, judgments, 10, options: Options { max_features: 1 })
   expect given.size == 10 and given == similar.suggest(unevenly_scaled, judgments, 10)
+}
+
+test "the held-back judgments have no say in which features are kept" {
+  var records = simulated.records(120, 4, 0)
+  judgments = List.filled_by(40, i => Judgment.triplet(3 * i, 3 * i + 1, 3 * i + 2))
+  before = limited(records, judgments, 1)
+
+  // Over the held-back pairs, this feature now outweighs all the others.
+  feature = each(0..4)
+  for i in before.held_back { records[3 * i][feature] += 1e12 }
+  after = limited(records, judgments, 1)
+  expect after.held_back == before.held_back and after.held_back.size == 10
+  expect after.candidates.map(each => each.distance) == before.candidates.map(each => each.distance)
+}
+
+test "the weights and the projection each keep their own features" {
+  // Only a projection can follow the difference between the first two, which move together.
+  var records = simulated.records(50, 3, 0)
+  for edit record in records {
+    record[0] *= 100.0
+    record[1] += record[0]
+  }
+
+  truth = Distance.projected(3, [[1.0, -1.0, 0.0], [0.0, 0.0, 0.7]])
+  report = limited(records, simulated.judgments(truth, records, 300, 0), 2)
+  expect needed_features(report.candidates[1].distance).has(2)
+  expect needed_features(report.candidates[2].distance) == [0, 1]
+}
+
+test "plain distance wins if the limit leaves the learned ones worse" {
+  records = simulated.records(50, 4, 0)
+  judgments = simulated.judgments(Distance.weighted([2.0, 1.0, 1.0, 1.0]), records, 400, 0)
+  expect similar.learn(records, judgments).distance.kind() != :plain
+  expect limited(records, judgments, 1).distance == Distance.plain(4)
+}
+
+type Position = Int where 0 <= it < 6
+type Limit = Int where 1 <= it <= 5
+
+test "each learned distance is the unlimited one, less all but its top features in training" (
+  values: [[i8; 4]; 6],
+  exponents: [i8; 4],
+  drawn: List<[Position; 4]>,
+  max_features: Limit,
+  seed: Int,
+) {
+  records = values.map(row => List.filled_by(4, i => F64(row[i]).ldexp(Int(exponents[i]))))
+  judgments = drawn.map(at => Judgment { closer: (at[0], at[1]), farther: (at[2], at[3]) })
+  unlimited = similar.learn(records, judgments, Options { seed })
+  report = similar.learn(records, judgments, Options { seed, max_features })
+  if max_features >= 4 { expect is_same(report, unlimited) }
+
+  var training = copy judgments
+  for i in reverse report.held_back { _ = training.remove(i) }
+  for candidate in [1, 2] {
+    (full, cut) = (unlimited.candidates[candidate].distance, report.candidates[candidate].distance)
+    shares = influence.rank(full, records, training)
+    for own in shares {
+      ahead = shares.count(other => (-other.share, other.feature) < (-own.share, own.feature))
+      expect coefficients(cut, own.feature)
+        == coefficients(full, own.feature).map(x => if ahead < max_features { x } else { 0.0 })
+    }
+  }
+
+  // Putting 0 for what isn't needed changes no distance, and those features have no share.
+  needed = needed_features(report.distance)
+  measured =
+    records.map(record => List.filled_by(4, i => if needed.has(i) { record[i] } else { 0.0 }))
+  for i, record in records {
+    expect report.distance.between(records[0], measured[i])
+      == report.distance.between(records[0], record)
+  }
+
+  expect report.score == similar.score(report.distance, measured, judgments)
+  expect report.features.size == 4
+  expect report.features.all(each => needed.has(each.feature) or each.share == 0.0)
+  var total = 0.0
+  for entry in report.features { total += entry.share }
+  expect (total - 1.0).abs() < 1e-12 or (total == 0.0 and report.score.satisfied == 0)
 }

@@ -107,7 +107,8 @@ test "records of numbers up to 1e30 are never refused, however small some are" (
 ) {
   records = values.map(row => row.map(((digits, exponent)) => F64(digits).ldexp(exponent)))
   judgments = drawn.map(at => Judgment { closer: (at[0], at[1]), farther: (at[2], at[3]) })
-  report = similar.learn(records, judgments, Options { seed })
+  report =
+    similar.learn(records, judgments, Options { seed, max_features: each(Int.max_value(), 1) })
   expect report.score == similar.score(report.distance, records, judgments)
   expect report.features.all(each => 0.0 <= each.share <= 1.0)
 }
