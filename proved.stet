@@ -2,10 +2,11 @@
 // distance hold for every Distance, whether it was learned, built by hand or loaded.
 
 import ./core/distance { Distance }
-import ./core/judging { Judgment }
+import ./core/influence
+import ./core/judging { Judgment, has_same_records }
 import ./core/vector
 import ./similar { Options, Report }
-import ./training/examples { has_same_records }
+import ./training/examples
 
 // Either both directions are refused, or both give the same number.
 pub fn is_symmetric(metric: Distance, a: [F64], b: [F64]) -> Bool {
@@ -52,6 +53,22 @@ pub proof fn held_back_is_ignored(first: Input, second: Input, options: Options)
           first.records[0].size,
           training,
         )
+        if similar.train(first.records, first.records[0].size, training, options) returns trained {
+          influence.unnamed_records_are_ignored(
+            trained[1],
+            options.max_features,
+            first.records,
+            second.records,
+            training,
+          )
+          influence.unnamed_records_are_ignored(
+            trained[2],
+            options.max_features,
+            first.records,
+            second.records,
+            training,
+          )
+        }
       }
     }
   }

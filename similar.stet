@@ -141,6 +141,13 @@ pub fn learn(records: [List<F64>], judgments: [Judgment], options: Options = Opt
     }
   }
 
+  // No learned distance uses more features than the limit.
+  claim if succeeds {
+    result.candidates[1].distance.used_count() <= options.max_features
+      and result.candidates[2].distance.used_count() <= options.max_features
+      and (result.distance.model is :plain or result.distance.used_count() <= options.max_features)
+  }
+
   // Each candidate's training count is exact, and so are its two totals.
   claim if succeeds {
     every candidate in result.candidates {
@@ -381,7 +388,7 @@ fn train_within_limit(
 }
 
 // Returns plain distance, the weights and the projection, with no limit on their features.
-fn train(
+internal fn train(
   records: [List<F64>],
   feature_count: Size,
   training: [Judgment],

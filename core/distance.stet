@@ -34,6 +34,23 @@ pub spec fn Model.ignores(self, feature: Int) -> Bool {
   }
 }
 
+// How many features aren't ignored.
+pub spec fn Distance.used_count(self) -> Int {
+  range_list(0, @feature_count).count(feature => not @model.ignores(feature))
+}
+
+// Whether two models are of one kind, and a feature's coefficients in them match to the last bit.
+pub spec fn Model.agrees_on(self, other: Model, feature: Int) -> Bool {
+  match self {
+    :plain => other is :plain
+    :weights(weights) =>
+      other is :weights(others) and identical(weights.get(feature), others.get(feature))
+    :projection(axes) => other is :projection(others)
+      and axes.size == others.size
+      and every i, axis in axes { identical(axis.get(feature), others[i].get(feature)) }
+  }
+}
+
 pub fn Distance.plain(feature_count: Size) -> Distance { Distance { feature_count, model: :plain } }
 
 pub fn Distance.weighted(take weights: List<F64>) -> Distance fails Problem {
@@ -60,6 +77,19 @@ pub fn Distance.kind(self) -> Kind {
 pub fn Distance.keeping(self, is_kept: [Bool]) -> Distance {
   require is_kept.size == @feature_count
 
+  claim result.feature_count == @feature_count and result.kind() == @kind()
+  claim every feature in 0..@feature_count {
+    if is_kept[feature] or @model is :plain {
+      result.model.agrees_on(@model, feature)
+    } else {
+      result.model.ignores(feature)
+    }
+  }
+
+  claim if @model is not :plain { result.used_count() <= is_kept.count(each => each) } by {
+    if @model is not :plain { uses_only(result, is_kept, is_kept.size) }
+  }
+
   model: Model = match @model {
     :plain => :plain
     :weights(weights) => :weights(masked(weights, is_kept))
@@ -67,6 +97,16 @@ pub fn Distance.keeping(self, is_kept: [Bool]) -> Distance {
   }
 
   Distance { feature_count: @feature_count, model }
+}
+
+proof fn uses_only(metric: Distance, is_kept: [Bool], end: Int) {
+  require 0 <= end <= is_kept.size
+  require every feature in 0..end { is_kept[feature] or metric.model.ignores(feature) }
+
+  claim range_list(0, end).count(feature => not metric.model.ignores(feature))
+    <= is_kept[..end].count(each => each)
+
+  if end > 0 { uses_only(metric, is_kept, end - 1) }
 }
 
 fn masked(coefficients: [F64], is_kept: [Bool]) -> List<F64> {

@@ -1,7 +1,9 @@
 // Ranks the features by how much they move a distance, and drops those that move it least.
 
+part influence_proofs
+
 import ./distance { Distance }
-import ./judging { Judgment, Outcome }
+import ./judging { Judgment, Outcome, has_same_records }
 import ./problem { Problem }
 import ./vector
 
@@ -24,7 +26,7 @@ pub fn rank(metric: Distance, records: [List<F64>], judgments: [Judgment]) -> Li
   for at, judgment in judgments {
     Outcome { closer, farther } = outcomes[at]
     for ((a, b), apart) in [(judgment.closer, closer), (judgment.farther, farther)] {
-      effects = List.filled_by(gains.size, i => gains[i] * (records[a][i] - records[b][i]))
+      effects = effects_on(records[a], records[b], gains)
       total = vector.length(effects)
       if not total.is_finite() { fail :out_of_range }
       if apart == 0.0 { continue }
@@ -50,12 +52,49 @@ pub fn keep_top(
 ) -> Distance fails Problem {
   require count >= 0
 
+  claim if succeeds {
+    result.feature_count == metric.feature_count and result.kind() == metric.kind()
+  }
+
+  claim if succeeds and metric.model is not :plain { result.used_count() <= count }
+  claim if count >= metric.feature_count { succeeds and identical(result, metric) }
+  claim if succeeds {
+    every feature in 0..metric.feature_count {
+      result.model.ignores(feature) or result.model.agrees_on(metric.model, feature)
+    }
+  }
+
+  claim if judging.is_well_formed(records, metric.feature_count, judgments) {
+    succeeds or fails :out_of_range
+  }
+
   if count >= metric.feature_count { return metric }
 
-  ranking = rank(metric, records, judgments)
-  var is_kept = List.filled(metric.feature_count, false)
-  for place in 0..count { is_kept[ranking[place].feature] = true }
-  metric.keeping(is_kept)
+  metric.keeping(leaders(rank(metric, records, judgments), count))
+}
+
+// Says of each feature whether it's in one of a ranking's first `count` places.
+fn leaders(ranking: [Influence], count: Int) -> List<Bool> {
+  require 0 <= count <= ranking.size
+
+  claim result.size == ranking.size and result.count(each => each) <= count
+  claim every feature, leads in result {
+    leads == any place in 0..count { ranking[place].feature == feature }
+  }
+
+  var is_leader = List.filled(ranking.size, false)
+  for place in 0..count {
+    invariant is_leader.count(each => each) <= place
+
+    is_leader[ranking[place].feature] = true
+  }
+
+  is_leader
+}
+
+// The distance that each feature would put between two records by itself, apart from its sign.
+fn effects_on(a: [F64], b: [F64], gains: [F64]) -> List<F64> {
+  List.filled_by(gains.size, i => gains[i] * (a[i] - b[i]))
 }
 
 // The longest distance outside the top tenth, leaving out zeros. It's 0 if they're all 0.

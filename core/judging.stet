@@ -52,6 +52,14 @@ pub fn check(records: [List<F64>], feature_count: Size, judgments: [Judgment]) f
   }
 }
 
+// Whether two lists have the same records at the four positions that a judgment names.
+pub spec fn has_same_records(judgment: Judgment, first: [List<F64>], second: [List<F64>]) -> Bool {
+  identical(first.get(judgment.closer.0), second.get(judgment.closer.0))
+    and identical(first.get(judgment.closer.1), second.get(judgment.closer.1))
+    and identical(first.get(judgment.farther.0), second.get(judgment.farther.0))
+    and identical(first.get(judgment.farther.1), second.get(judgment.farther.1))
+}
+
 // What a caller would find by measuring the two pairs for themselves.
 pub spec fn satisfies(metric: Distance, records: [List<F64>], judgment: Judgment) -> Bool {
   a = records.get(judgment.closer.0) else return false
@@ -72,7 +80,8 @@ pub spec fn is_outcome_of(
   b = records.get(judgment.closer.1) else return false
   c = records.get(judgment.farther.0) else return false
   d = records.get(judgment.farther.1) else return false
-  (outcome.closer == metric.between(a, b) and outcome.farther == metric.between(c, d)) catch _ {
+  (identical(outcome.closer, metric.between(a, b))
+      and identical(outcome.farther, metric.between(c, d))) catch _ {
     false
   }
 }

@@ -1,6 +1,6 @@
 // Turns judgments into the numbers that training reads, with each feature's unit taken out.
 
-import ../core/judging { Judgment }
+import ../core/judging { Judgment, has_same_records }
 import ../core/problem { Problem }
 import ../core/vector
 import ./noise { is_only_noise, real_difference }
@@ -92,14 +92,6 @@ pub fn Examples.widen(edit self) -> Bool fails Problem {
   }
 
   false
-}
-
-// Whether two lists have the same records at the four positions that a judgment names.
-pub spec fn has_same_records(judgment: Judgment, first: [List<F64>], second: [List<F64>]) -> Bool {
-  identical(first.get(judgment.closer.0), second.get(judgment.closer.0))
-    and identical(first.get(judgment.closer.1), second.get(judgment.closer.1))
-    and identical(first.get(judgment.farther.0), second.get(judgment.farther.0))
-    and identical(first.get(judgment.farther.1), second.get(judgment.farther.1))
 }
 
 pub proof fn unnamed_records_are_ignored(
