@@ -74,6 +74,56 @@ pub proof fn held_back_is_ignored(first: Input, second: Input, options: Options)
   }
 }
 
+// A limit that's at least the number of features gives exactly the report that no limit gives.
+pub proof fn loose_limit_changes_nothing(input: Input, options: Options) {
+  require input.records.size > 0, options.max_features >= input.records[0].size
+
+  claim if similar.learn(input.records, input.judgments, options) returns limited {
+    if similar.learn(input.records, input.judgments, without_limit(options)) returns unlimited {
+      identical(limited, unlimited)
+    }
+  }
+
+  if similar.learn(input.records, input.judgments, options) returns limited {
+    similar.train_ignores_limit(
+      input.records,
+      input.records[0].size,
+      limited.not_held_back(input.judgments),
+      options,
+      Int.max_value(),
+    )
+  }
+}
+
+// Under any limit, a feature is either dropped or has exactly the coefficients that it has with
+// none.
+pub proof fn kept_features_are_unchanged(input: Input, options: Options) {
+  claim if similar.learn(input.records, input.judgments, options) returns limited {
+    if similar.learn(input.records, input.judgments, without_limit(options)) returns unlimited {
+      every i, candidate in limited.candidates {
+        every feature in 0..input.records[0].size {
+          candidate.distance.model.ignores(feature)
+            or candidate.distance.model.agrees_on(unlimited.candidates[i].distance.model, feature)
+        }
+      }
+    }
+  }
+
+  if similar.learn(input.records, input.judgments, options) returns limited {
+    similar.train_ignores_limit(
+      input.records,
+      input.records[0].size,
+      limited.not_held_back(input.judgments),
+      options,
+      Int.max_value(),
+    )
+  }
+}
+
+spec fn without_limit(options: Options) -> Options {
+  Options { ..options, max_features: Int.max_value() }
+}
+
 pub data Input { records: List<List<F64>>, judgments: List<Judgment> }
 
 // Whether two inputs have the same shape, and agree on each judgment that isn't at one of these

@@ -64,6 +64,12 @@ pub fn keep_top(
     }
   }
 
+  claim if succeeds and count < metric.feature_count {
+    every entry in rank(metric, records, judgments)[..count] {
+      result.model.agrees_on(metric.model, entry.feature)
+    }
+  }
+
   claim if judging.is_well_formed(records, metric.feature_count, judgments) {
     succeeds or fails :out_of_range
   }
