@@ -53,6 +53,8 @@ pub proof fn held_back_is_ignored(first: Input, second: Input, options: Options)
           first.records[0].size,
           training,
         )
+
+        // The features that a limit keeps only depend on the training pairs too.
         if similar.train(first.records, first.records[0].size, training, options) returns trained {
           influence.unnamed_records_are_ignored(
             trained[1],
@@ -83,16 +85,6 @@ pub proof fn loose_limit_changes_nothing(input: Input, options: Options) {
       identical(limited, unlimited)
     }
   }
-
-  if similar.learn(input.records, input.judgments, options) returns limited {
-    similar.train_ignores_limit(
-      input.records,
-      input.records[0].size,
-      limited.not_held_back(input.judgments),
-      options,
-      Int.max_value(),
-    )
-  }
 }
 
 // Under any limit, a feature is either dropped or has exactly the coefficients that it has with
@@ -107,16 +99,6 @@ pub proof fn kept_features_are_unchanged(input: Input, options: Options) {
         }
       }
     }
-  }
-
-  if similar.learn(input.records, input.judgments, options) returns limited {
-    similar.train_ignores_limit(
-      input.records,
-      input.records[0].size,
-      limited.not_held_back(input.judgments),
-      options,
-      Int.max_value(),
-    )
   }
 }
 

@@ -415,20 +415,6 @@ internal fn train(
   [Distance.plain(feature_count), weighted, projected]
 }
 
-internal proof fn train_ignores_limit(
-  records: [List<F64>],
-  feature_count: Size,
-  training: [Judgment],
-  options: Options,
-  max_features: Positive,
-) {
-  claim if train(records, feature_count, training, options) returns a {
-    if train(records, feature_count, training, Options { ..options, max_features }) returns b {
-      identical(a, b)
-    }
-  }
-}
-
 // Returns the best weights and the best projection, from each choice of units that's worth trying.
 fn fit_both(take prepared: Examples, options: Options) -> (Distance, Distance) fails Problem {
   claim if succeeds {

@@ -86,9 +86,7 @@ pub fn Distance.keeping(self, is_kept: [Bool]) -> Distance {
     }
   }
 
-  claim if @model is not :plain { result.used_count() <= is_kept.count(each => each) } by {
-    if @model is not :plain { uses_only(result, is_kept, is_kept.size) }
-  }
+  claim if @model is not :plain { result.used_count() <= is_kept.count(each => each) }
 
   model: Model = match @model {
     :plain => :plain
@@ -97,16 +95,6 @@ pub fn Distance.keeping(self, is_kept: [Bool]) -> Distance {
   }
 
   Distance { feature_count: @feature_count, model }
-}
-
-proof fn uses_only(metric: Distance, is_kept: [Bool], end: Int) {
-  require 0 <= end <= is_kept.size
-  require every feature in 0..end { is_kept[feature] or metric.model.ignores(feature) }
-
-  claim range_list(0, end).count(feature => not metric.model.ignores(feature))
-    <= is_kept[..end].count(each => each)
-
-  if end > 0 { uses_only(metric, is_kept, end - 1) }
 }
 
 fn masked(coefficients: [F64], is_kept: [Bool]) -> List<F64> {

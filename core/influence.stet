@@ -89,11 +89,7 @@ fn leaders(ranking: [Influence], count: Int) -> List<Bool> {
   }
 
   var is_leader = List.filled(ranking.size, false)
-  for place in 0..count {
-    invariant is_leader.count(each => each) <= place
-
-    is_leader[ranking[place].feature] = true
-  }
+  for place in 0..count { is_leader[ranking[place].feature] = true }
 
   is_leader
 }

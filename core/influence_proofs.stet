@@ -58,10 +58,4 @@ proof fn same_outcomes(
   claim if judging.evaluate(metric, first, judgments) returns a {
     if judging.evaluate(metric, second, judgments) returns b { identical(a, b) }
   }
-
-  if judging.evaluate(metric, first, judgments) returns a {
-    if judging.evaluate(metric, second, judgments) returns b {
-      prove every i in 0..judgments.size { identical(a[i], b[i]) }
-    }
-  }
 }
