@@ -72,6 +72,33 @@ The package trains distances on several samples of your judgments, and picks the
 
 A round of that study takes a few hundredths of a second. With 10,000 records of 50 features and 100,000 judgments, 100 questions took about as long as learning did, and up to five times as long when hardly any were open. Listing all 3.9 million questions of 200 records took 42 seconds and 510 MB.
 
+## Measuring fewer features
+
+A learned distance usually leaves small coefficients on the features that hardly matter. To be rid of those, set `max_features`. The weights and the projection then each keep their own features with the largest shares over the training pairs, up to that many, and a tie goes to the lower position. Every other feature gets a weight of exactly zero, or a coefficient of exactly zero on every axis. The kept coefficients are the same as with no limit, and the report's scores and shares are of the distances that are left.
+
+You still need a feature if it has a coefficient that isn't zero. This works for a loaded distance too:
+
+```stet
+import local/similar { Distance, Judgment }
+
+fn needed_features(distance: Distance) -> List<Int> {
+  List.filled_by(distance.feature_count, i => Int(i)).filter(feature => match distance.model {
+    :plain => true
+    :weights(weights) => weights[feature] != 0.0
+    :projection(axes) => axes.any(axis => axis[feature] != 0.0)
+  })
+}
+
+fn show_needed(records: [List<F64>], judgments: [Judgment]) {
+  report = similar.learn(records, judgments, similar.Options { max_features: 1 })
+  Console.print("{needed_features(report.distance)}")  // [1], for the first example
+}
+```
+
+Records keep their full size, so put 0 for each of the others. A dropped feature is still in the report's `features`, with a share of 0. But don't go by the shares, since a feature that's in use also has a share of 0 if it moves none of the judged pairs.
+
+**If plain distance wins, you still need every feature.** It has no coefficients, so the limit leaves it as it is, and a tight limit makes it likelier to win. The learned distances are still in `candidates`, with their scores.
+
 ## Rounding noise
 
 In training, the two values that a pair has for a feature count as equal when they differ by no more than 1e-14 times the larger of their absolute values, as 0.3 and 0.1 + 0.2 do. A feature that differs only in this way within the training pairs, such as a total of proportions, gets a weight of exactly zero, and a coefficient of exactly zero on every axis. A judgment whose farther pair differs only in this way has no vote in training, but still counts in the scores.
@@ -114,9 +141,9 @@ Pass them last, as in `similar.learn(records, judgments, similar.Options { max_a
 | `seed` | 0 | Decides what's held back, and where the projection starts. The same input always gives the same report. |
 | `max_features` | no limit | The most features that a learned distance may use, from 1. |
 
-`suggest` holds nothing back, and trains for at most 30 steps a stage. Its `seed` decides which questions are considered, and the same input always gives the same list.
+`suggest` holds nothing back, ignores `max_features`, and trains for at most 30 steps a stage. Its `seed` decides which questions are considered, and the same input always gives the same list.
 
-With 50 features, bench/main.stet took about 2 seconds for 100,000 judgments, and 23 seconds and 830 MB for a million. If some of a feature's differences are over 30 times its median one, training is repeated, at most twice, with that feature starting out small.
+With 50 features, bench/main.stet took about 2 seconds for 100,000 judgments, and 23 seconds and 830 MB for a million. If some of a feature's differences are over 30 times its median one, training is repeated, at most twice, with that feature starting out small. A limit on the features adds about a tenth to the time.
 
 ## What's proved
 
@@ -129,6 +156,8 @@ These hold for floats as they really round, and for every call that returns or f
 - `held_back` has real positions, ascending and with no repeats. Every repeat or reversal of a held-back judgment is held back too, even if it names copies of the records.
 - Training gets exactly the other judgments. Change the held-back judgments, or the records that only they name, and as long as the same positions are held back, the three candidates' distances are the same to the last bit. Which positions are held back is only tested.
 - A feature whose values count as equal in every training pair has a weight of zero, and a coefficient of zero on every axis. That the limit for counting as equal is exactly 1e-14 is only tested.
+- Neither the weights nor the projection has a nonzero coefficient for more than `max_features` features. Each feature is either dropped, or has the same coefficients as with no limit, to the last bit. That the ones kept have the largest shares is only tested.
+- If `learn` returns a report both with no limit and with one that's at least the number of features, the two are identical.
 - Every judgment that the distance doesn't satisfy is in `unreconciled`, none is there twice, and no satisfied one is called unexplained. Each finding's `outcome` is what `between` gives for its two pairs.
 - Every suggested question is open, names first copies and has the lower choice first, and none is there twice. Noise is judged by the same test as in training, whose limit is only tested.
 - `suggest` never gives more questions than you asked for, and gives fewer only if no other is open.
@@ -141,6 +170,7 @@ These hold for floats as they really round, and for every call that returns or f
 - That each option has its effect, that the right share is held back, and that the answers given don't affect which.
 - Which judgments are contradictory, and that `contradiction_with` gives a smallest contradiction. The graph library's search for cycles isn't proved, so `learn` is compared with slow models on generated judgments of eight records, and tried on rings of up to 10,000.
 - The features' shares, and the order of `features` and `unreconciled`.
+- That putting 0 for a dropped feature changes no distance, and that suggested questions don't depend on `max_features`.
 - That suggested questions lead to a better distance than random ones, their order, and how long they take. Which `Problem` bad input gets, that an answer makes the right judgment, and that a saved question loads unchanged.
 - That no call panics. Indexes inside the package that the compiler doesn't prove are checked at run time.
 

@@ -10,6 +10,7 @@ fn limited(records: [List<F64>], judgments: [Judgment], max_features: similar.Po
   similar.learn(records, judgments, Options { max_features })
 }
 
+// This is the function that README.md shows.
 fn needed_features(distance: Distance) -> List<Int> {
   List.filled_by(distance.feature_count, i => Int(i)).filter(feature => match distance.model {
     :plain => true
