@@ -108,7 +108,7 @@ The numbers alone can't always tell noise from a real difference, so the rule ha
 - Real differences that are so small beside their values, such as 1e15 against 1e15 + 1, are lost, unless you first subtract the offset.
 - Noise around zero, such as 0 against 1e-16, still counts as a difference.
 
-The rule is only for training and for choosing questions. `between`, `transform`, plain distance, saved distances and the scores use the numbers exactly as given. Records have to be exactly equal to count as one, in contradictions and in what's held back.
+The rule is only for training and for choosing questions. `between`, `transform`, plain distance, saved distances, the scores and the shares use the numbers exactly as given. So under `max_features`, noise in a feature that also has real differences can settle a close call over which is kept. Records have to be exactly equal to count as one, in contradictions and in what's held back.
 
 ## The report
 
@@ -166,7 +166,7 @@ These hold for floats as they really round, and for every call that returns or f
 
 - That `between` follows its formula (the proved laws would allow 0 for every pair), that `transform`'s points are that far apart, and that a saved distance loads unchanged.
 - That training recovers simulated judges, even ones who make mistakes, and that the features they ignore get little weight, even with wild values. It finds a local optimum, so a better distance may exist.
-- That rounding noise doesn't change the other features' weights or coefficients, that a farther pair with only noise has no vote, and that differences past the limit are learned from.
+- That rounding noise doesn't change the other features' trained weights or coefficients, that a farther pair with only noise has no vote, and that differences past the limit are learned from.
 - That each option has its effect, that the right share is held back, and that the answers given don't affect which.
 - Which judgments are contradictory, and that `contradiction_with` gives a smallest contradiction. The graph library's search for cycles isn't proved, so `learn` is compared with slow models on generated judgments of eight records, and tried on rings of up to 10,000.
 - The features' shares, and the order of `features` and `unreconciled`.
