@@ -147,19 +147,34 @@ With 50 features, bench/main.stet took about 2 seconds for 100,000 judgments, an
 
 ## What's proved
 
-These hold for floats as they really round, and for every call that returns or fails.
+These hold for floats as they really round, and for every call that doesn't panic. None of them says that the distance is a good one, which is only tested.
 
-- Every distance gives the same answer in both directions, and never a negative, infinite or NaN one. Any well-formed record is accepted and is at zero from itself.
-- `learn`, `suggest`, `score` and `between` always refuse bad input, and their only failure for good input is `out_of_range`. When that happens is only tested: `learn` and `suggest` accept generated records of numbers up to 1e30, however small some are.
+Distances and bad input:
+
+- Every distance gives the same answer in both directions, and never a negative, infinite or NaN one. Every well-formed record is at zero from itself.
+- `learn`, `suggest`, `score` and `between` always refuse bad input. Good input can only fail with `out_of_range`. That ordinary numbers don't fail that way is only tested: `learn` and `suggest` accept generated records of numbers up to 1e30, however small some are.
+
+The report:
+
 - The report's `score`, each candidate's two scores, and the result of `similar.score` are what you'd get by counting with `between`.
-- The candidates are plain distance, the weights and the projection. The returned distance is the first of them to satisfy the most held-back judgments, so a learned one has to beat plain distance outright.
-- `held_back` has real positions, ascending and with no repeats. Every repeat or reversal of a held-back judgment is held back too, even if it names copies of the records.
-- Training gets exactly the other judgments. Change the held-back judgments, or the records that only they name, and as long as the same positions are held back, the three candidates' distances are the same to the last bit. Which positions are held back is only tested.
-- A feature whose values count as equal in every training pair has a weight of zero, and a coefficient of zero on every axis. That the limit for counting as equal is exactly 1e-14 is only tested.
-- Neither the weights nor the projection has a nonzero coefficient for more than `max_features` features. Each feature is either dropped, or has the same coefficients as with no limit, to the last bit. That the ones kept have the largest shares is only tested.
-- If `learn` returns a report both with no limit and with one that's at least the number of features, the two are identical.
-- Every judgment that the distance doesn't satisfy is in `unreconciled`, none is there twice, and no satisfied one is called unexplained. Each finding's `outcome` is what `between` gives for its two pairs.
-- Every suggested question is open, names first copies and has the lower choice first, and none is there twice. Noise is judged by the same test as in training, whose limit is only tested.
+- The candidates are plain distance, the weights and the projection, in that order. You get the one that satisfies the most held-back judgments, and the earlier one in a tie. So a learned distance has to beat plain distance outright.
+- Every judgment that the distance doesn't satisfy is in `unreconciled`, and none is there twice. Each finding's `outcome` is what `between` gives for its two pairs, and no satisfied judgment is called unexplained. Which ones are called contradictory is only tested.
+
+Holding back (how many judgments are held back, and which, is only tested):
+
+- `held_back` lists positions of your judgments, in ascending order and once each. Every repeat or reversal of a held-back judgment is held back too, even if it names copies of the records.
+- Training is given all the other judgments, and learns nothing from the held-back ones. If you change those, or the records that only they name, and the same positions are still held back, the three candidates' distances are the same to the last bit.
+
+Limiting the features (that as many are kept as the limit allows, and that they have the largest shares, is only tested):
+
+- Neither the weights nor the projection uses more than `max_features` features. Plain distance isn't limited.
+- Each feature is either dropped, or has the same coefficients as with no limit, to the last bit.
+- A limit that's at least the number of features gives the same report as no limit, when both calls return one.
+
+Noise and questions (that the limit for rounding noise is 1e-14 is only tested):
+
+- A feature that differs only by rounding noise in the training pairs has a weight of zero, and a coefficient of zero on every axis.
+- Every suggested question is open, and none is there twice. Each names the first copy of each record, and has the lower position as its first choice.
 - `suggest` never gives more questions than you asked for, and gives fewer only if no other is open.
 
 ## What's only tested
