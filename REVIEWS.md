@@ -70,3 +70,104 @@ These follow the rules as they're written, but could hurt a user.
 - Saving and loading 100,000 random weights, and loading damaged distances, which were refused.
 - Times, with up to 300,000 records, 300,000 judgments, 10,000 features, 100 axes or 100,000
   questions, one at a time. The slowest `learn` took 3 seconds, and the slowest `suggest` 12.
+
+## 2027-01-08, second review, at 0290e01
+
+Two more bugs were found, and the one above is still open. The last review varied the records, so
+this one varied how the judgments are collected. It used a caller that isn't committed, with the
+default options unless it says otherwise. In both bugs the report's counts are right.
+
+### Bug 1: nothing is learned from a flawless ranking, and the ignored feature comes first
+
+**Input.** For i from 0 to 99, record i is [7i mod 101, i² mod 103, 100 × (37i mod 107)]. The judge
+goes by the weights 2, 1 and 0, and ranks the other 99 records by how like record 0 they are, with
+the lower position first in a tie. Each two neighbors in the ranking make a triplet, unless they
+tie. That makes 97 judgments. Call `learn`.
+
+**The right answer.** Weights near 2, 1 and 0, which satisfy all 97, with feature 2 last. SPEC.md
+promises the influential features, and README.md says that training recovers a judge and that
+ignored features get little weight. These judgments are enough: with `margin: 0.01`, the program
+gives 97 of 97, and shares of 0.768, 0.232 and 0.000.
+
+**What it did.** It kept plain distance, with **57 of 97**. Feature 2 has a share of **0.999**, and 40
+correct judgments are listed as unexplained. The distance agrees with the judge on 51% of all the
+triplets of these records, which is chance. The weights satisfy only 43 of their 72 training
+judgments, as plain distance does. Seeds from 0 to 9 give 61 at best, and `max_steps: 100_000` doesn't
+help. The low score shows that something is wrong, but it looks like a careless judge, and README.md
+doesn't say to lower the margin for close calls.
+
+**How often.** A longer ranking does worse. Each row is 100 studies of five standard normal features,
+with one ranking by a judge whose weights are 3, 2, 1, 0 and 0.
+
+| Records | Satisfied | Plain distance kept | Satisfied with `margin: 0.01` |
+|-:|-:|-:|-:|
+| 30 | 67% | 53 | 96% |
+| 50 | 59% | 67 | 98% |
+| 100 | 52% | 81 | 98% |
+
+Putting all 45 pairs of ten records in order does the same (60%). A ranking from every anchor is fine
+for 20 records (94%), but not for 100 (67%).
+
+### Bug 2: if the judge goes by a category, `suggest` asks almost only what the judge can't answer
+
+**Input.** For i from 0 to 18, record i is [i mod 2, 7i mod 101, 10 × (i² mod 103), i mod 7]. The judge
+goes only by feature 0. Run five rounds of 30 suggested questions, as in README.md. A question whose
+choices are both of one kind is a tie, so it gets no judgment and goes in `leave_out`. Then `learn`.
+
+**The right answer.** Questions at least as useful as random ones, of which the judge can answer 53%,
+and then weights on feature 0. README.md says that the most useful come first, and that they lead to
+a better distance than random ones.
+
+**What it did.** The first round, which is random, had 17 that the judge could answer. **All 120 of the
+later questions were ties**, though over 1,500 that have an answer were open. `learn` then kept plain
+distance, with 7 of 17, and put feature 0 last. It agrees with the judge on 45% of the triplets that
+have an answer.
+
+**How often.** Each row is 200 such studies of 80 random records, with one yes-or-no feature that the
+judge goes by and three that are ignored. Making the judge guess doesn't cure it.
+
+| On a tie, the judge | Questions | Ties | Plain distance kept | Mean error on untied triplets |
+|-|-|-:|-:|-:|
+| skips | random | 50% | 0 | 0.0% |
+| skips | suggested | 90% | 10 | 2.5% |
+| guesses | random | 50% | 0 | 0.2% |
+| guesses | suggested | 79% | 6 | 1.5% |
+
+So the distance is usually still good, but the judge's time is wasted. With a rating from 0 to 4 in
+place of the yes or no, 70% to 81% of the suggested questions were ties, against 27% of random ones.
+
+### For the owner to decide
+
+README.md or NOTES.md allows these, but they could hurt a user.
+
+1. **A judge who goes by duration is missed, given start and end times and one ignored feature.** For
+   i from 0 to 19, record i is [1440i, 1440i + 10 + 5 × (7i mod 11), i² mod 13], which is a meeting a
+   day, in minutes. The judge goes by end less start, and answers every untied triplet. The projection
+   wins with 1,631 of 3,118, and the ignored feature comes first, with 0.666. Without that feature, or
+   with durations in place of end times, it's 3,118 of 3,118. No seed from 0 to 9 helps, nor did other
+   margins or more steps. For 80 random events of up to an hour and 500 judgments, the score was under
+   70% in 4 of 100 studies if they spanned a day, 52 for a week and 96 for a month. README.md only says
+   that training finds a local optimum. This is the one that's nearest to a bug.
+2. **One question that's put to many judges can choose the winner.** Take 400 clean triplets of 60
+   records, and add 30 more correct answers to their closest call. Plain distance then won 7 of 200
+   studies, and agreed with the judge on 66% to 77% of fresh triplets. Without the repeats it never
+   won, and the worst was 94%. NOTES.md says that each repeat counts in the scores.
+3. **`suggest` is slow to find that nothing is open.** With a full ranking from every anchor, it took
+   6 seconds for 400 records and 63 for 700 (488,600 judgments). That's 14 times as long as `learn`,
+   where README.md measured up to five on other data.
+
+### What else was tried
+
+- README.md's three examples, from another project after `stet add`. They print what it says.
+- The same 60 studies with other units, an offset of 1e9, the features or judgments reordered, pairs
+  written backward, copies of records, doubled judgments and constant features. The mean agreement
+  with the judge stayed between 97.5% and 97.7%.
+- Judges with a minor second axis, up to four axes, a category that outranks all else, or 2 features
+  out of 500, and margins from 1e-9 to 100. The mean agreement was 93% or more. With `max_axes: 1`, a
+  judge with one axis over 20 features was now and then missed.
+- Up to 20 rounds of suggestions on continuous features, with wild values, -9999 markers, rare
+  features or 60 features. They did about as well as random questions, or better.
+- 3,000 small inputs to `suggest`, with noise, copies, cycles, questions to leave out and extreme
+  options. Each matched a slow model of what's open.
+- `contradiction_with` on every finding. It added no time for 60,000 findings in pairs, and 38 seconds
+  for 29,000 tangled ones, as README.md warns.
