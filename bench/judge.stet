@@ -1,0 +1,21 @@
+// The ways that judgments are collected from a judge who goes by `truth` and never slips. Tests and
+// studies share these.
+
+import similar { Distance, Judgment, Pair }
+
+// The judge ranks the other records by how like the anchor they are.
+pub fn ranking(truth: Distance, records: [List<F64>], anchor: Int) -> List<Judgment> {
+  pairs = List.filled_by(records.size, other => (anchor, Int(other)))
+  in_order(truth, records, pairs.filter(((_, other)) => other != anchor))
+}
+
+// Sorts the pairs, and makes a judgment of each two neighbors unless they tie.
+fn in_order(truth: Distance, records: [List<F64>], pairs: [Pair]) -> List<Judgment> {
+  sorted = pairs.sorted_by(pair => apart(truth, records, pair))
+  List.filled_by(sorted.size - 1, i => Judgment { closer: sorted[i], farther: sorted[i + 1] })
+    .filter(each => apart(truth, records, each.closer) < apart(truth, records, each.farther))
+}
+
+fn apart(truth: Distance, records: [List<F64>], pair: Pair) -> F64 {
+  truth.between(records[pair.0], records[pair.1])
+}
