@@ -1,12 +1,23 @@
 // The ways that judgments are collected from a judge who goes by `truth` and never slips. Tests and
 // studies share these.
 
+import random { Rng }
 import similar { Distance, Judgment, Pair }
+
+pub fn normal_records(count: Size, feature_count: Size, edit rng: Rng) -> List<List<F64>> {
+  List.filled_by(count, _ => List.filled_by(feature_count, _ => rng.normal()))
+}
 
 // The judge ranks the other records by how like the anchor they are.
 pub fn ranking(truth: Distance, records: [List<F64>], anchor: Int) -> List<Judgment> {
   pairs = List.filled_by(records.size, other => (anchor, Int(other)))
   in_order(truth, records, pairs.filter(((_, other)) => other != anchor))
+}
+
+pub fn all_pairs_in_order(truth: Distance, records: [List<F64>]) -> List<Judgment> {
+  size = records.size
+  pairs = List.filled_by(size * size, i => (Int(i / size), Int(i % size)))
+  in_order(truth, records, pairs.filter(((a, b)) => a < b))
 }
 
 // Sorts the pairs, and makes a judgment of each two neighbors unless they tie.
