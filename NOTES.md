@@ -19,6 +19,9 @@ None.
 10. I'm given fewer questions than I asked for only if no other is open, and never more.
 11. No learned distance uses more features than my limit.
 12. A limit that's at least the number of features gives exactly the report that no limit gives.
+13. If my judge never slips, and goes by weights or a small projection, I get a distance that
+    satisfies nearly all of the judgments, even when they're close calls. This is measured by
+    studies, and isn't a promise for every input.
 
 ## Other rules that a user would notice
 - One more held-back judgment is enough for a learned distance to be "better" than the plain one.
@@ -27,6 +30,8 @@ None.
 - A judgment is "contradictory" if it can't hold, alone or with some others, under any distance at
   all. One that only the returned distance gets wrong is "unexplained".
 - If the weights and the projection tie on the held-back judgments, the weights are chosen.
+- Training gives up the margin for a smaller one if that satisfies clearly more of the training
+  judgments: the misses have to fall by over 1.4 times their square root.
 - A minor feature may get no weight if the training judgments are all past the margin without it.
 - The winner isn't trained again on the held-back judgments, so its scores describe it exactly.
 - Records with exactly equal values count as one record, in contradictions and in what's held back.

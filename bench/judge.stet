@@ -23,7 +23,8 @@ pub fn all_pairs_in_order(truth: Distance, records: [List<F64>]) -> List<Judgmen
 // Sorts the pairs, and makes a judgment of each two neighbors unless they tie.
 fn in_order(truth: Distance, records: [List<F64>], pairs: [Pair]) -> List<Judgment> {
   sorted = pairs.sorted_by(pair => apart(truth, records, pair))
-  List.filled_by(sorted.size - 1, i => Judgment { closer: sorted[i], farther: sorted[i + 1] })
+  List
+    .filled_by(sorted.size - 1, i => Judgment { closer: sorted[i], farther: sorted[i + 1] })
     .filter(each => apart(truth, records, each.closer) < apart(truth, records, each.farther))
 }
 

@@ -12,10 +12,14 @@ pub type Margin = F64 where it > 0.0 and it.is_finite()
 pub data Loss {
   target: F64,
   softness: F64,
-  // Whether every unsatisfied judgment costs 0.5, however far off it is. That's nearly twice the
-  // most that a satisfied one can cost, so a wider margin seldom makes up for a lost judgment.
+  // Whether every unsatisfied judgment costs `miss_cost`, however far off it is. That's nearly
+  // twice the most that a satisfied one can cost, so a wider margin seldom makes up for a lost
+  // judgment.
   is_capped: Bool = false,
 }
+
+const miss_cost = 0.5
+const min_softness = 0.2
 
 // A cost, and its derivatives by the two squared distances.
 pub data Cost { value: F64 = 0.0, by_near: F64 = 0.0, by_far: F64 = 0.0 }
@@ -25,8 +29,16 @@ pub data Cost { value: F64 = 0.0, by_near: F64 = 0.0, by_far: F64 = 0.0 }
 // softness was tuned on simulated judges, with up to a fifth of their answers reversed.
 pub fn stages(margin: Margin) -> List<Loss> {
   final = 1.0 - 2.0 / ((1.0 + margin).powi(2) + 1.0)
-  [1.0, final.sqrt(), final].map(target => Loss { target, softness: max(1.6 * target, 0.2) })
+  [1.0, final.sqrt(), final].map(target => Loss {
+    target,
+    softness: max(1.6 * target, min_softness),
+  })
 }
+
+// The losses for judgments that no distance can push past the margin, such as those of neighbors in
+// a ranking. The longer the ranking, the smaller the target that it takes.
+pub const close_stages: List<Loss> =
+  [1e-2, 5e-4, 1e-5].map(target => Loss { target, softness: min_softness })
 
 // The loss that results are compared by. It's capped, since a stage can lower its own loss by
 // blurring the distance, which makes a judge's mistakes less wrong and satisfies none of them.
@@ -34,8 +46,13 @@ pub fn yardstick(all_stages: [Loss]) -> Loss {
   Loss { ..all_stages[all_stages.size - 1], is_capped: true }
 }
 
+// Counts a model's unsatisfied examples, given a way to measure its total for any loss.
+pub fn count_missed(measure: fn(Loss) -> F64) -> F64 {
+  measure(Loss { target: 0.0, softness: min_softness, is_capped: true }) / miss_cost
+}
+
 pub fn Loss.cost(self, near: F64, far: F64) -> Cost {
-  if @is_capped and near >= far { return Cost { value: 0.5 } }
+  if @is_capped and near >= far { return Cost { value: miss_cost } }
 
   total = near + far
 

@@ -1,3 +1,5 @@
+import math
+
 test "a judgment costs nothing once its farther pair is past the margin" {
   last = stages(0.5)[2]
   expect last.cost(1.0, 1.51 * 1.51) == Cost {}
@@ -15,4 +17,10 @@ test "the yardstick is the last stage, but charges every unsatisfied judgment al
   expect capped.cost(1.0, 1.1) == last.cost(1.0, 1.1)
   expect capped.cost(1.0, each(0.0, 0.9, 1.0)) == Cost { value: 0.5 }
   expect capped.cost(1.0, 1.0 + 1e-9).value < 0.5
+}
+
+test "a tie is counted as missed, and the closest of calls isn't" {
+  pairs = [(1.0, 0.5), (1.0, 1.0), (0.0, 0.0), (1.0, 1.0 + 1e-15), (0.0, 1e-300), (1.0, 9.0)]
+  expect count_missed(each => math.sum(pairs.map(((near, far)) => each.cost(near, far).value)))
+    == 3.0
 }

@@ -30,12 +30,14 @@ pub fn fit(examples: Examples, stages: [Loss], max_steps: Int, max_axes: Int, se
   axis_count = min(max_axes, width)
 
   // The matrix holds each axis in turn.
-  (matrix, cost) = search.best_stage(
+  best = search.best_stage(
     random_axes(examples, axis_count, seed),
     stages,
-    (from, stage) => minimize.descend(
+    max_steps,
+    examples.items.size,
+    (from, stage, steps) => minimize.descend(
       from,
-      max_steps,
+      steps,
       at => slope(at, axis_count, examples.items, stage),
     ),
     (at, stage) => slope(at, axis_count, examples.items, stage).value,
@@ -45,10 +47,10 @@ pub fn fit(examples: Examples, stages: [Loss], max_steps: Int, max_axes: Int, se
   for axis in 0..axis_count {
     invariant axes.all(each => vector.is_valid(each, width))
 
-    axes.push(examples.in_original_units(matrix.chunk(axis, width)))
+    axes.push(examples.in_original_units(best.point.chunk(axis, width)))
   }
 
-  Fit { distance: Distance.projected(width, axes), cost }
+  Fit { distance: Distance.projected(width, axes), standing: best.standing }
 }
 
 // Each axis starts as a random mix of the examples. Training can't change a direction in which no

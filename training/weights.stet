@@ -23,12 +23,14 @@ pub fn fit(examples: Examples, stages: [Loss], max_steps: Int) -> Fit fails Prob
 
   claim succeeds or fails :out_of_range
 
-  (weights, cost) = search.best_stage(
+  best = search.best_stage(
     List.filled(examples.feature_count(), 1.0),
     stages,
-    (from, stage) => minimize.descend(
+    max_steps,
+    examples.items.size,
+    (from, stage, steps) => minimize.descend(
       revived(from),
-      max_steps,
+      steps,
       at => slope(at, examples.items, stage),
     ),
     (at, stage) => slope(at, examples.items, stage).value,
@@ -36,8 +38,8 @@ pub fn fit(examples: Examples, stages: [Loss], max_steps: Int) -> Fit fails Prob
 
   // Only a weight's square matters, so the search was free to make it negative.
   Fit {
-    distance: Distance.weighted(examples.in_original_units(weights.map(weight => weight.abs()))),
-    cost,
+    distance: Distance.weighted(examples.in_original_units(best.point.map(weight => weight.abs()))),
+    standing: best.standing,
   }
 }
 
