@@ -81,28 +81,65 @@ fn random_axes(examples: Examples, axis_count: Size, seed: Int) -> List<F64> {
   matrix
 }
 
-fn slope(matrix: [F64], axis_count: Size, examples: [Example], stage: Loss) -> Slope {
-  var value = 0.0, gradient = List.filled(matrix.size, 0.0)
-  var near = List.filled(axis_count, 0.0), far = List.filled(axis_count, 0.0)
+// The axes are worked on in groups of this many, side by side. With few features, that's about
+// twice as fast as a dot product for each.
+const lanes = 4
+
+simd fn slope(matrix: [F64], axis_count: Size, examples: [Example], stage: Loss) -> Slope {
+  if matrix.is_empty() { return Slope { value: 0.0, gradient: [] } }
+
+  (width, group_count) = (matrix.size / axis_count, axis_count.ceil_div(lanes))
+  var columns = List.filled(group_count * width, [0.0; lanes])
+  for i, x in matrix {
+    (column, lane) = place(i, width)
+    columns[column][lane] = x
+  }
+
+  var value = 0.0, slopes = List.filled(columns.size, [0.0; lanes])
+  var points = List.filled(group_count, ([0.0; lanes], [0.0; lanes]))
   for example in examples {
-    width = example.closer.size
-    for axis in 0..axis_count {
-      near[axis] = math.dot(matrix.chunk(axis, width), example.closer)
-      far[axis] = math.dot(matrix.chunk(axis, width), example.farther)
+    var near = 0.0, far = 0.0
+    for group, edit point in points {
+      var closer = [0.0; lanes], farther = [0.0; lanes]
+      for i, column in columns.chunk(group, width) {
+        for k in 0..lanes {
+          closer[k] += column[k] * example.closer[i]
+          farther[k] += column[k] * example.farther[i]
+        }
+      }
+
+      for k in 0..lanes {
+        near += closer[k] * closer[k]
+        far += farther[k] * farther[k]
+      }
+
+      point = (closer, farther)
     }
 
-    cost = stage.cost(math.dot(near, near), math.dot(far, far))
+    cost = stage.cost(near, far)
     if cost.value == 0.0 { continue }
 
     value += cost.value
-    for axis in 0..axis_count {
-      edit row = gradient[axis * width..(axis + 1) * width]
-      add_scaled(edit row, 2.0 * cost.by_near * near[axis], example.closer)
-      add_scaled(edit row, 2.0 * cost.by_far * far[axis], example.farther)
+    for group, (closer, farther) in points {
+      for i, edit column in slopes[group * width..(group + 1) * width] {
+        (x, y) = (2.0 * cost.by_near * example.closer[i], 2.0 * cost.by_far * example.farther[i])
+        for k in 0..lanes { column[k] += closer[k] * x + farther[k] * y }
+      }
     }
   }
 
+  gradient = List.filled_by(matrix.size, i => {
+    (column, lane) = place(i, width)
+    slopes[column][lane]
+  })
+
   Slope { value, gradient }
+}
+
+// The column and the lane for an entry of the matrix. A group has a column for each feature.
+fn place(entry: Int, width: Int) -> (Int, Int) {
+  (axis, feature) = (entry / width, entry % width)
+  (axis / lanes * width + feature, axis % lanes)
 }
 
 fn add_scaled(edit row: [F64], scale: F64, addend: [F64]) {

@@ -5,12 +5,24 @@ fn truth() -> Distance {
   Distance.projected(5, [[1.0, -1.0, 0.0, 0.0, 0.0], [0.0, 0.0, 0.5, 0.5, 0.0]])
 }
 
-test "the gradient is the loss's" {
+test "the value is the loss, and the gradient is its own, for any number of axes" {
   records = simulated.records(20, 5, 0)
   items = Examples.of(records, 5, simulated.judgments(truth(), records, 30, 0)).items
   stage = loss.stages(0.2)[each(0..3)]
-  matrix = simulated.records(1, 10, 1)[0]
-  expect simulated.is_gradient_right(matrix, point => slope(point, 2, items, stage))
+  axes = simulated.records(each(1, 2, 4, 5, 9), 5, 1)
+  matrix = axes.flat_map(axis => axis)
+  expect simulated.is_gradient_right(matrix, point => slope(point, axes.size, items, stage))
+
+  (metric, origin) = (Distance.projected(5, axes), [0.0; 5])
+  costs = items.map(
+    item => stage.cost(
+      metric.between(origin, item.closer).powi(2),
+      metric.between(origin, item.farther).powi(2),
+    )
+  )
+  expect (
+    slope(matrix, axes.size, items, stage).value - math.sum_of(costs, cost => cost.value)
+  ).abs() < 1e-12
 }
 
 test "it recovers a judge's projection, though one answer in twenty is reversed" {
