@@ -2,10 +2,32 @@
 // studies share these.
 
 import random { Rng }
-import similar { Distance, Judgment, Pair }
+import similar { Distance, Judgment, Pair, Question }
 
 pub fn normal_records(count: Size, feature_count: Size, edit rng: Rng) -> List<List<F64>> {
   List.filled_by(count, _ => List.filled_by(feature_count, _ => rng.normal()))
+}
+
+// The judge's answer, or none if it's a tie.
+pub fn answer(truth: Distance, records: [List<F64>], question: Question) -> Judgment? {
+  first = apart(truth, records, (question.anchor, question.first))
+  second = apart(truth, records, (question.anchor, question.second))
+  if first == second { return none }
+  question.answer(if first < second { :first } else { :second })
+}
+
+// In order of anchor, lower choice and higher choice, without the ties.
+pub fn every_question(truth: Distance, records: [List<F64>]) -> List<Judgment> {
+  var questions = List<Question>()
+  for anchor in 0..records.size {
+    for first in 0..records.size {
+      for second in first + 1..records.size {
+        if anchor != first and anchor != second { questions.push(Question { anchor, first, second }) }
+      }
+    }
+  }
+
+  questions.filter_map(question => answer(truth, records, question))
 }
 
 // The judge ranks the other records by how like the anchor they are.
