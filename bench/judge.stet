@@ -16,6 +16,30 @@ pub fn answer(truth: Distance, records: [List<F64>], question: Question) -> Judg
   question.answer(if first < second { :first } else { :second })
 }
 
+// Answers to random questions that aren't ties.
+pub fn random_triplets(
+  truth: Distance,
+  records: [List<F64>],
+  count: Size,
+  edit rng: Rng,
+) -> List<Judgment> {
+  positions = List.filled_by(records.size, i => Int(i))
+  var judgments = List<Judgment>()
+  while judgments.size < count {
+    three = rng.sample(positions, 3)
+    question = Question { anchor: three[0], first: three[1], second: three[2] }
+    if answer(truth, records, question) is some(judgment) { judgments.push(judgment) }
+  }
+
+  judgments
+}
+
+// The share of random questions about these records that a distance answers as the judge does.
+pub fn agreement(learned: Distance, truth: Distance, records: [List<F64>], edit rng: Rng) -> F64 {
+  score = similar.score(learned, records, random_triplets(truth, records, 1000, edit rng))
+  F64(score.satisfied) / F64(score.total)
+}
+
 // In order of anchor, lower choice and higher choice, without the ties.
 pub fn every_question(truth: Distance, records: [List<F64>]) -> List<Judgment> {
   var questions = List<Question>()

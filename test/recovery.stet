@@ -14,6 +14,8 @@ fn main() -> u8 {
     at_least(95.0, "satisfied, of a ranking of 100 records", seed => ranked(100, seed)),
     at_least(99.0, "satisfied, of a ranking of 2,000 records", seed => ranked(2000, seed)),
     at_least(90.0, "satisfied, of 45 pairs in order", ordered_pairs),
+    at_least(95.0, "agreement with a judge of duration", seed => duration(0.0, seed)),
+    at_least(95.0, "agreement with one who reverses one in ten", seed => duration(0.1, seed)),
   ]
 
   if results.all(has_passed => has_passed) { 0 } else { 1 }
@@ -31,6 +33,24 @@ fn ordered_pairs(seed: Int) -> F64 {
   var rng = random.new(seed)
   records = judge.normal_records(10, 5, edit rng)
   satisfied(records, judge.all_pairs_in_order(three_weights(), records))
+}
+
+fn duration(slip_chance: F64, seed: Int) -> F64 {
+  var rng = random.new(seed)
+  events: List<List<F64>> = List.filled_by(180, _ => {
+    start = 43_200.0 * rng.float()
+    [start, start + 60.0 * rng.float(), rng.normal()]
+  })
+
+  truth = Distance.projected(3, [[-1.0, 1.0, 0.0]])
+  var judgments = judge.random_triplets(truth, events[..80], 500, edit rng)
+  for edit each in judgments {
+    if rng.chance(slip_chance) {
+      each = Judgment { closer: each.farther, farther: each.closer }
+    }
+  }
+
+  judge.agreement(similar.learn(events[..80], judgments).distance, truth, events[80..], edit rng)
 }
 
 fn satisfied(records: [List<F64>], judgments: [Judgment]) -> F64 {

@@ -1,5 +1,6 @@
 // The gap between features that move together is learned if the judge goes by it.
 
+import random
 import similar { Distance, Options }
 
 import ../bench/judge
@@ -14,4 +15,44 @@ test "a judge who goes by a meeting's duration is found, from its start and end"
   expect report.features[2].feature == 2 and report.features[2].share < 0.01
   expect report.distance.model is :projection(axes)
     and axes.all(axis => axis[2] == 0.0) == (options.max_features == 2)
+}
+
+// How a measurement is hidden in the last feature, with `x` and `y` as the two before it.
+table Disguise  | by_x: F64 | by_y: F64 {
+  beside_one    | 1.0       | 0.0
+  in_other_unit | -2.54     | 0.0
+  in_a_total    | 1.0       | 1.0
+}
+
+type Blemish = clean | typo | marker
+
+// The first feature is unrelated. The judge goes by what's left of the last, without the other two.
+fn disguised(disguise: Disguise, spread: F64, seed: Int) -> (List<List<F64>>, Distance) {
+  var rng = random.new(seed)
+  var records = judge.normal_records(200, 4, edit rng)
+  for edit record in records {
+    for edit x in record[1..3] { x *= spread }
+    record[3] += disguise.by_x * record[1] + disguise.by_y * record[2]
+  }
+
+  (records, Distance.projected(4, [[0.0, -disguise.by_x, -disguise.by_y, 1.0]]))
+}
+
+test "a judge is followed, however narrow the gap that the answers rest on" {
+  (clean, truth) = disguised(each(Disguise.all), each(3.0, 1e3, 1e9), 0)
+  var rng = random.new(1), records = copy clean[..100]
+  match each(Blemish.all) {
+    :clean => {}
+    :typo => records[7][3] *= 100.0
+    :marker => for edit record in records[..15] { record[0] = -9999.0 }
+  }
+
+  report = similar.learn(records, judge.random_triplets(truth, records, 300, edit rng))
+  expect judge.agreement(report.distance, truth, clean[100..], edit rng) >= 0.95
+}
+
+test "a gap is found from a ranking too" {
+  (records, truth) = disguised(each(Disguise.all), each(3.0, 1e3, 1e9), each(0..2))
+  judgments = judge.ranking(truth, records, 0)
+  expect 100 * similar.learn(records, judgments).score.satisfied >= 95 * judgments.size
 }
