@@ -46,7 +46,9 @@ pub fn every_question(truth: Distance, records: [List<F64>]) -> List<Judgment> {
   for anchor in 0..records.size {
     for first in 0..records.size {
       for second in first + 1..records.size {
-        if anchor != first and anchor != second { questions.push(Question { anchor, first, second }) }
+        if anchor != first and anchor != second {
+          questions.push(Question { anchor, first, second })
+        }
       }
     }
   }

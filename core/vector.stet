@@ -55,6 +55,12 @@ pub fn dot(a: [F64], b: [F64]) -> F64 {
   sum
 }
 
+pub fn add_scaled(edit row: [F64], scale: F64, addend: [F64]) {
+  require row.size == addend.size
+
+  for i, x in addend { row[i] += scale * x }
+}
+
 // A power of two, so that scaling by it rounds nothing and keeps ties.
 const rescale = F64(1).ldexp(600)
 

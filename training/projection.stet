@@ -5,7 +5,7 @@ import random
 
 import ../core/distance { Distance }
 import ../core/problem { Problem }
-import ../core/vector
+import ../core/vector { add_scaled }
 import ./examples { Example, Examples }
 import ./loss { Loss }
 import ./minimize { Slope }
@@ -140,10 +140,4 @@ simd fn slope(matrix: [F64], axis_count: Size, examples: [Example], stage: Loss)
 fn place(entry: Int, width: Int) -> (Int, Int) {
   (axis, feature) = (entry / width, entry % width)
   (axis / lanes * width + feature, axis % lanes)
-}
-
-fn add_scaled(edit row: [F64], scale: F64, addend: [F64]) {
-  require row.size == addend.size
-
-  for i, x in addend { row[i] += scale * x }
 }
