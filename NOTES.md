@@ -20,8 +20,8 @@ None.
 11. No learned distance uses more features than my limit.
 12. A limit that's at least the number of features gives exactly the report that no limit gives.
 13. If my judge never slips, and goes by weights or a small projection, I get a distance that
-    satisfies nearly all of the judgments, even when they're close calls. This is measured by
-    studies, and isn't a promise for every input.
+    satisfies nearly all of the judgments, even when they're close calls or rest on the gap between
+    two features. This is measured by studies, and isn't a promise for every input.
 
 ## Other rules that a user would notice
 - One more held-back judgment is enough for a learned distance to be "better" than the plain one.

@@ -1,5 +1,7 @@
 // The arithmetic behind a distance.
 
+import math
+
 import ./problem { Problem }
 
 // Whether these are `size` finite numbers.
@@ -59,6 +61,17 @@ pub fn add_scaled(edit row: [F64], scale: F64, addend: [F64]) {
   require row.size == addend.size
 
   for i, x in addend { row[i] += scale * x }
+}
+
+// What's left of some values, once their parts along orthonormal directions are taken out.
+pub fn without(values: [F64], directions: [List<F64>]) -> List<F64> {
+  var rest = copy values
+  for direction in directions {
+    overlap = math.dot(rest, direction)
+    add_scaled(edit rest, -overlap, direction)
+  }
+
+  rest
 }
 
 // A power of two, so that scaling by it rounds nothing and keeps ties.

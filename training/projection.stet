@@ -1,15 +1,16 @@
 // Learns a linear projection onto a few axes.
 
-import math
 import random
 
 import ../core/distance { Distance }
 import ../core/problem { Problem }
 import ../core/vector { add_scaled }
 import ./examples { Example, Examples }
+import ./gaps
+import ./layout { Layout }
 import ./loss { Loss }
 import ./minimize { Slope }
-import ./search { Fit }
+import ./search { Fit, Trial }
 
 pub fn fit(examples: Examples, stages: [Loss], max_steps: Int, max_axes: Int, seed: Int) -> Fit
     fails Problem {
@@ -29,56 +30,87 @@ pub fn fit(examples: Examples, stages: [Loss], max_steps: Int, max_axes: Int, se
   width = examples.feature_count()
   axis_count = min(max_axes, width)
 
-  // The matrix holds each axis in turn.
-  best = search.best_stage(
-    random_axes(examples, axis_count, seed),
-    stages,
-    max_steps,
-    examples.items.size,
-    (from, stage, steps) => minimize.descend(
-      from,
-      steps,
-      at => slope(at, axis_count, examples.items, stage),
-    ),
-    (at, stage) => slope(at, axis_count, examples.items, stage).value,
-  )
+  best = Task { examples: examples.items, width, axis_count, stages, max_steps, seed }.solve()
+  matrix = best.layout.matrix(best.trial.point)
 
   var axes = List<List<F64>>()
   for axis in 0..axis_count {
     invariant axes.all(each => vector.is_valid(each, width))
 
-    axes.push(examples.in_original_units(best.point.chunk(axis, width)))
+    axes.push(examples.in_original_units(matrix.chunk(axis, width)))
   }
 
-  Fit { distance: Distance.projected(width, axes), standing: best.standing }
+  Fit { distance: Distance.projected(width, axes), standing: best.trial.standing }
+}
+
+data Task {
+  examples: [Example],
+  width: Size,
+  axis_count: Size,
+  stages: [Loss],
+  max_steps: Int,
+  seed: Int,
+}
+
+data Solution { layout: Layout, trial: Trial }
+
+// A search that's free to use the gaps also fits a judge's slips more readily, so it has to earn
+// its place.
+fn Task.solve(self) -> Solution {
+  simple = @train(Layout(@width, @axis_count, []))
+  if not simple.trial.standing.has_room(@examples.size) { return simple }
+
+  layout = Layout(@width, @axis_count, gaps.find(@examples, @width))
+  if layout.gap_count() == 0 { return simple }
+
+  free = @train(layout)
+  if free.is_clearly_better(simple) { free } else { simple }
+}
+
+// Each gap counts as a miss, since its coefficients could satisfy one more example by chance.
+fn Solution.is_clearly_better(self, other: Solution) -> Bool {
+  extra = @layout.gap_count() - other.layout.gap_count()
+  @trial.standing.with_more_misses(extra).misses_clearly_fewer(other.trial.standing)
+}
+
+fn Task.train(self, take layout: Layout) -> Solution {
+  trial = search.best_stage(
+    @random_start(layout),
+    @stages,
+    @max_steps,
+    @examples.size,
+    (from, stage, steps) => minimize.descend(from, steps, at => @slope(layout, at, stage)),
+    (at, stage) => @slope(layout, at, stage).value,
+  )
+
+  Solution { layout, trial }
 }
 
 // Each axis starts as a random mix of the examples. Training can't change a direction in which no
 // example differs, so random coefficients would leave noise there for good. The axes are made
 // orthonormal, or correlated features would point them all the same way.
-fn random_axes(examples: Examples, axis_count: Size, seed: Int) -> List<F64> {
-  width = examples.feature_count()
-  var rng = random.new(seed), matrix = List<F64>()
-  for count in 0..axis_count {
-    var axis = List.filled(width, 0.0)
-    for example in examples.items {
-      add_scaled(edit axis, rng.float() - 0.5, example.closer)
-      add_scaled(edit axis, rng.float() - 0.5, example.farther)
-    }
-
-    whole = vector.length(axis)
-    for earlier in 0..count {
-      other = matrix.chunk(earlier, width)
-      overlap = math.dot(axis, other)
-      add_scaled(edit axis, -overlap, other)
+fn Task.random_start(self, layout: Layout) -> List<F64> {
+  var rng = random.new(@seed), axes = List<List<F64>>()
+  for _ in 0..@axis_count {
+    var mix = List.filled(@width, 0.0)
+    for example in @examples {
+      add_scaled(edit mix, rng.float() - 0.5, example.closer)
+      add_scaled(edit mix, rng.float() - 0.5, example.farther)
     }
 
     // If only rounding error remains, the examples have no more directions.
-    rest = vector.length(axis)
-    matrix.append(axis.map(x => if rest > 1e-9 * whole { x / rest } else { 0.0 }))
+    whole = layout.coordinates(mix)
+    rest = vector.without(whole, axes)
+    (length, least) = (vector.length(rest), 1e-9 * vector.length(whole))
+    axes.push(rest.map(x => if length > least { x / length } else { 0.0 }))
   }
 
-  matrix
+  axes.flat_map(axis => axis)
+}
+
+fn Task.slope(self, layout: Layout, point: [F64], stage: Loss) -> Slope {
+  by_matrix = slope(layout.matrix(point), @axis_count, @examples, stage)
+  Slope { value: by_matrix.value, gradient: layout.gradient(by_matrix.gradient) }
 }
 
 // The axes are worked on in groups of this many, side by side. With few features, that's about

@@ -1,3 +1,5 @@
+import math
+
 import ./simulated
 
 // No weights can express this, since it mixes the features.
@@ -23,6 +25,16 @@ test "the value is the loss, and the gradient is its own, for any number of axes
   expect (
     slope(matrix, axes.size, items, stage).value - math.sum_of(costs, cost => cost.value)
   ).abs() < 1e-12
+}
+
+test "the gradient is right when there are gaps too" {
+  records = simulated.records(20, 5, 0)
+  examples = Examples.of(records, 5, simulated.judgments(truth(), records, 30, 0)).items
+  stages = loss.stages(0.2)
+  task = Task { examples, width: 5, axis_count: 2, stages, max_steps: 1, seed: 0 }
+  layout = Layout(5, 2, [[-2.0, 2.0, 0.0, 0.0, 0.0], [0.0, 3.0, -1.0, -2.0, 0.0]])
+  point = simulated.records(1, 14, 1)[0]
+  expect simulated.is_gradient_right(point, at => task.slope(layout, at, stages[0]))
 }
 
 test "it recovers a judge's projection, though one answer in twenty is reversed" {

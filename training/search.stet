@@ -14,12 +14,16 @@ fn Standing.of(stages: [Loss], measure: fn(Loss) -> F64) -> Standing {
   Standing { missed: loss.count_missed(measure), cost: measure(loss.yardstick(stages)) }
 }
 
-fn Standing.misses_clearly_fewer(self, other: Standing) -> Bool {
+pub fn Standing.with_more_misses(self, count: Int) -> Standing {
+  Standing { ..self, missed: @missed + F64(count) }
+}
+
+pub fn Standing.misses_clearly_fewer(self, other: Standing) -> Bool {
   other.missed - @missed > luck * other.missed.sqrt()
 }
 
 // Whether more training is worth its time, which it isn't for one miss in a thousand.
-fn Standing.has_room(self, example_count: Size) -> Bool {
+pub fn Standing.has_room(self, example_count: Size) -> Bool {
   Standing { ..self, missed: 0.0 }.misses_clearly_fewer(self)
     and 1000.0 * @missed > F64(example_count)
 }
