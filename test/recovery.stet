@@ -16,6 +16,8 @@ fn main() -> u8 {
     at_least(90.0, "satisfied, of 45 pairs in order", ordered_pairs),
     at_least(95.0, "agreement with a judge of duration", seed => duration(0.0, seed)),
     at_least(95.0, "agreement with one who reverses one in ten", seed => duration(0.1, seed)),
+    at_least(90.0, "have no height first, with 100 judgments", seed => heights(100, seed)),
+    at_least(98.0, "have no height first, with 500 judgments", seed => heights(500, seed)),
   ]
 
   if results.all(has_passed => has_passed) { 0 } else { 1 }
@@ -51,6 +53,19 @@ fn duration(slip_chance: F64, seed: Int) -> F64 {
   }
 
   judge.agreement(similar.learn(events[..80], judgments).distance, truth, events[80..], edit rng)
+}
+
+// It's 1 if the first feature is one of the judge's, and 0 if it's one of the two ignored heights.
+fn heights(judgment_count: Size, seed: Int) -> F64 {
+  var rng = random.new(seed)
+  records: List<List<F64>> = List.filled_by(60, _ => {
+    height = 170.0 + 10.0 * rng.normal()
+    [rng.normal(), rng.normal(), height, (10.0 * height / 2.54).round() / 10.0]
+  })
+
+  truth = Distance.projected(4, [[1.0, -1.0, 0.0, 0.0]])
+  report = similar.learn(records, judge.random_triplets(truth, records, judgment_count, edit rng))
+  if report.features[0].feature < 2 { 1.0 } else { 0.0 }
 }
 
 fn satisfied(records: [List<F64>], judgments: [Judgment]) -> F64 {

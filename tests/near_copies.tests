@@ -1,9 +1,11 @@
 // Ignored features that nearly repeat each other don't look influential by canceling out.
 
 import math
+import random { Rng }
 import similar { Distance, Options }
 
 import ../bench/judge
+import ../training/simulated
 
 test "a height in centimeters and in rounded inches has almost no share" {
   records: List<List<F64>> = [
@@ -25,4 +27,48 @@ test "a height in centimeters and in rounded inches has almost no share" {
   expect "{report.score}" == "341 of 341"
   expect report.distance.model is :projection(axes)
     and axes.all(axis => axis[2] == 0.0 and axis[3] == 0.0) == (options.max_features == 2)
+}
+
+type Repeat = one_pair | two_pairs | three_copies | parts_and_total
+
+// Features that repeat each other, but for errors of this size.
+fn repeated(repeat: Repeat, error: F64, edit rng: Rng) -> List<F64> {
+  (x, y) = (rng.normal(), rng.normal())
+  exact: List<F64> = match repeat {
+    :one_pair => [x, x]
+    :two_pairs => [x, y, -x, y]
+    :three_copies => [x, 2.0 * x, x]
+    :parts_and_total => [x, y, x + y]
+  }
+
+  exact.map(value => value + error * rng.normal())
+}
+
+test "the judge's features come first, however the ignored ones repeat each other" {
+  repeat = each(Repeat.all)
+  error = each(0.05, 1e-3, 1e-7)
+  (needs_gap, slip_count) = each((false, 0), (false, 40), (true, 0))
+
+  // With `needs_gap`, the judge goes by a gap between the first two, and by a minor third feature.
+  var rng = random.new(0), records = judge.normal_records(60, 3, edit rng)
+  for edit record in records {
+    if needs_gap { record[1] = record[0] + 0.01 * record[1] }
+    record.append(repeated(repeat, error, edit rng))
+  }
+
+  rest = List.filled(records[0].size - 3, 0.0)
+  third = if needs_gap { 0.005 } else { 1.0 }
+  truth = Distance.projected(records[0].size, [[1.0, -1.0, 0.0] + rest, [0.0, 0.0, third] + rest])
+  var judgments = judge.random_triplets(truth, records, 400, edit rng)
+  for edit judgment in judgments[..slip_count] { judgment = simulated.reversed(judgment) }
+  expect similar.learn(records, judgments).features[..3].all(each => each.feature < 3)
+}
+
+test "of two near-copies, the one that the judge goes by comes first, given enough judgments" {
+  used = each(2, 3)
+  var rng = random.new(each(0..3)), records = judge.normal_records(100, 2, edit rng)
+  for edit record in records { record.append(repeated(:one_pair, 0.05, edit rng)) }
+  truth = Distance.projected(4, [[1.0, -1.0, F64(Int(used == 2)), F64(Int(used == 3))]])
+  last = similar.learn(records, judge.random_triplets(truth, records, 2000, edit rng)).features[3]
+  expect last.feature == 5 - used and last.share < 0.05
 }
