@@ -22,6 +22,8 @@ None.
 13. If my judge never slips, and goes by weights or a small projection, I get a distance that
     satisfies nearly all of the judgments, even when they're close calls or rest on the gap between
     two features. This is measured by studies, and isn't a promise for every input.
+14. A feature that my judge ignores isn't ranked above those that the judge goes by, given enough
+    judgments, even if another nearly repeats it. This is measured in the same way.
 
 ## Other rules that a user would notice
 - One more held-back judgment is enough for a learned distance to be "better" than the plain one.
@@ -32,6 +34,8 @@ None.
 - If the weights and the projection tie on the held-back judgments, the weights are chosen.
 - Training gives up the margin for a smaller one if that satisfies clearly more of the training
   judgments: the misses have to fall by over 1.4 times their square root.
+- The projection only uses a gap between features if that satisfies clearly more, with each gap
+  counted as one miss. Until then, near-copies of a feature that matters split its share.
 - A minor feature may get no weight if the training judgments are all past the margin without it.
 - The winner isn't trained again on the held-back judgments, so its scores describe it exactly.
 - Records with exactly equal values count as one record, in contradictions and in what's held back.

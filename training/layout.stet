@@ -1,6 +1,6 @@
 // How a point of the search stands for a projection's matrix. For each axis in turn, the point has
 // a coefficient for each feature, and then one for each gap. Only a gap's own coefficient can move
-// an axis across it, and that's in a unit that suits the gap.
+// an axis across it, and that's in a unit that suits the gap. A gap that's shut has no effect.
 
 import math
 
@@ -9,8 +9,9 @@ import ../core/vector { add_scaled, without }
 pub type Layout {
   width: Size,
   axis_count: Size,
+  // A gap that's shut is all zeros.
   gaps: List<List<F64>>,
-  // Orthonormal directions that span the gaps.
+  // Orthonormal directions that span the gaps, whether they're open or shut.
   across: List<List<F64>>,
 }
 
@@ -26,7 +27,24 @@ pub fn Layout.new(width: Size, axis_count: Size, take gaps: List<List<F64>>) -> 
   Layout { width, axis_count, gaps, across }
 }
 
-pub fn Layout.gap_count(self) -> Size { @gaps.size }
+pub fn Layout.open_count(self) -> Int { @gaps.count(gap => gap.any(x => x != 0.0)) }
+
+pub fn Layout.with_all_shut(self) -> Layout {
+  Layout { ..self, gaps: @gaps.map(_ => List.filled(@width, 0.0)) }
+}
+
+// A gap is minor if its coefficients are under this share of a point's length.
+const minor = 0.2
+
+pub fn Layout.with_minor_shut(self, point: [F64]) -> Layout {
+  var layout = copy self
+  for i, edit gap in layout.gaps {
+    own = List.filled_by(@axis_count, axis => point.chunk(axis, @width + @gaps.size)[@width + i])
+    if vector.length(own) < minor * vector.length(point) { gap.fill(0.0) }
+  }
+
+  layout
+}
 
 // The matrix that a point stands for, which holds each axis in turn.
 pub fn Layout.matrix(self, point: [F64]) -> List<F64> {

@@ -10,7 +10,7 @@ import ./gaps
 import ./layout { Layout }
 import ./loss { Loss }
 import ./minimize { Slope }
-import ./search { Fit, Trial }
+import ./search { Fit, Standing, Trial }
 
 pub fn fit(examples: Examples, stages: [Loss], max_steps: Int, max_axes: Int, seed: Int) -> Fit
     fails Problem {
@@ -54,22 +54,32 @@ data Task {
 
 data Solution { layout: Layout, trial: Trial }
 
-// A search that's free to use the gaps also fits a judge's slips more readily, so it has to earn
-// its place.
+// A gap is only used if it earns its place. Even a trace of one takes large coefficients that
+// cancel out, and those would make its features look influential.
 fn Task.solve(self) -> Solution {
-  simple = @train(Layout(@width, @axis_count, []))
-  if not simple.trial.standing.has_room(@examples.size) { return simple }
-
   layout = Layout(@width, @axis_count, gaps.find(@examples, @width))
-  if layout.gap_count() == 0 { return simple }
+  shut = @train(layout.with_all_shut())
+  if layout.open_count() == 0 or not shut.trial.standing.has_room(@examples.size) { return shut }
 
-  free = @train(layout)
-  if free.is_clearly_better(simple) { free } else { simple }
+  open = @pruned(@train(layout))
+  if open.is_clearly_better(shut) { open } else { shut }
 }
 
-// Each gap counts as a miss, since its coefficients could satisfy one more example by chance.
+// Shuts the minor gaps, unless they're missed even after the rest has had a stage to adjust.
+fn Task.pruned(self, take full: Solution) -> Solution {
+  layout = full.layout.with_minor_shut(full.trial.point)
+  if not (0 < layout.open_count() < full.layout.open_count()) { return full }
+
+  stage = full.trial.stage
+  point = minimize.descend(full.trial.point, @max_steps, at => @slope(layout, at, stage))
+  standing = Standing.of(@stages, each => @slope(layout, point, each).value)
+  fewer = Solution { layout, trial: Trial { point, stage, standing } }
+  if full.is_clearly_better(fewer) { full } else { fewer }
+}
+
+// Each open gap counts as a miss, since its coefficients could satisfy one more example by chance.
 fn Solution.is_clearly_better(self, other: Solution) -> Bool {
-  extra = @layout.gap_count() - other.layout.gap_count()
+  extra = @layout.open_count() - other.layout.open_count()
   @trial.standing.with_more_misses(extra).misses_clearly_fewer(other.trial.standing)
 }
 

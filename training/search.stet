@@ -10,7 +10,7 @@ pub data Standing { missed: F64, cost: F64 }
 // Bending to fit a judge's slips can win back about this many standard deviations of the misses.
 const luck = 1.4
 
-fn Standing.of(stages: [Loss], measure: fn(Loss) -> F64) -> Standing {
+pub fn Standing.of(stages: [Loss], measure: fn(Loss) -> F64) -> Standing {
   Standing { missed: loss.count_missed(measure), cost: measure(loss.yardstick(stages)) }
 }
 
@@ -40,7 +40,7 @@ pub fn Fit.keep_better(edit self, take other: Fit) {
 }
 
 // Where a stage of training ended.
-pub data Trial { point: List<F64>, standing: Standing }
+pub data Trial { point: List<F64>, stage: Loss, standing: Standing }
 
 // Past this share of misses, the margin may have led training astray, as it does with a ranking.
 const astray_share = 0.2
@@ -57,11 +57,16 @@ pub fn best_stage(
   measure: fn([F64], Loss) -> F64,
 ) -> Trial {
   var point = descend(start, stages[0], max_steps)
-  var best = Trial { point, standing: Standing.of(stages, each => measure(point, each)) }
+  var best = Trial {
+    point,
+    stage: stages[0],
+    standing: Standing.of(stages, each => measure(point, each)),
+  }
+
   for stage in stages[1..] {
     point = descend(point, stage, max_steps)
     standing = Standing.of(stages, each => measure(point, each))
-    if standing.beats(best.standing) { best = Trial { point: copy point, standing } }
+    if standing.beats(best.standing) { best = Trial { point: copy point, stage, standing } }
   }
 
   // The misses may be close calls, so smaller margins are tried for as long as they help. They're
@@ -76,7 +81,7 @@ pub fn best_stage(
     point = descend(point, stage, steps)
     standing = Standing.of(stages, each => measure(point, each))
     if standing.misses_clearly_fewer(best.standing) {
-      best = Trial { point: copy point, standing }
+      best = Trial { point: copy point, stage, standing }
     } else if i > 0 or not is_astray {
       break
     }
