@@ -40,6 +40,26 @@ pub fn agreement(learned: Distance, truth: Distance, records: [List<F64>], edit 
   F64(score.satisfied) / F64(score.total)
 }
 
+// `late_ties` counts the ties after the first round, which is random.
+pub data Interview { judgments: List<Judgment>, late_ties: Int }
+
+// Asks five rounds of 30 suggested questions. A tie is left out of later rounds.
+pub fn interview(truth: Distance, records: [List<F64>]) -> Interview {
+  var judgments = List<Judgment>(), ties = List<Question>(), late_ties = 0
+  for round in 0..5 {
+    for question in similar.suggest(records, judgments, 30, ties) {
+      if answer(truth, records, question) is some(judgment) {
+        judgments.push(judgment)
+      } else {
+        ties.push(question)
+        if round > 0 { late_ties += 1 }
+      }
+    }
+  }
+
+  Interview { judgments, late_ties }
+}
+
 // In order of anchor, lower choice and higher choice, without the ties.
 pub fn every_question(truth: Distance, records: [List<F64>]) -> List<Judgment> {
   var questions = List<Question>()
