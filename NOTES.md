@@ -56,6 +56,8 @@ None.
 - With no judgments, the questions are picked at random, by the seed.
 - "Most useful" is an estimate, among a random sample of the open questions. So asking for more
   questions can change which come first.
+- A question is likely to be a tie, and comes last, if over a quarter of the committee's distances
+  find it at least twice as close a call as all but the closest twentieth of the judgments.
 - A question that's left out isn't taken as about to be answered, so one much like it may be given.
 - A question to leave out may repeat a record. It then leaves out nothing, since it isn't open.
 - If the questions to leave out name several missing records, the first is reported, going by

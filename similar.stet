@@ -308,6 +308,7 @@ pub fn suggest(
       count,
       committee(records, feature_count, judgments, options),
       records,
+      judgments,
     )
   }
 

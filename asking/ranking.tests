@@ -18,13 +18,19 @@ fn against(second: Int) -> Question { Question { anchor: 0, first: 1, second } }
 
 test "a new dispute comes before a repeated one, and a close call only before agreement" {
   var questions = [2, 3, 4, 5, 6].map(against)
-  rank(edit questions, 5, committee(), records)
+  rank(edit questions, 5, committee(), records, [])
   expect questions == [6, 4, 5, 3, 2].map(against)
+}
+
+test "a question that's far closer than any that was answered comes last, however long the list" {
+  var questions = [3, 2, 6].map(against) + List.filled(each(0, max_compared), against(3))
+  rank(edit questions, 3, committee(), records, [Judgment.triplet(0, 1, 4)])
+  expect questions[..3] == [6, 2, 3].map(against)
 }
 
 test "disputed questions are found at the end of a long list" {
   var questions = List.filled(max_compared, against(2)) + [4, 5, 6].map(against)
-  rank(edit questions, 3, committee(), records)
+  rank(edit questions, 3, committee(), records, [])
   expect questions[..3] == [6, 4, 5].map(against)
 }
 
