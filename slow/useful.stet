@@ -3,5 +3,5 @@
 import ../bench/gains
 
 fn main() -> u8 {
-  if gains.check(200) { 0 } else { 1 }
+  if gains.check(gains.full_count) { 0 } else { 1 }
 }
