@@ -1,4 +1,4 @@
-import similar { Distance }
+import similar { Distance, Judgment }
 
 import ../training/simulated
 
@@ -74,4 +74,11 @@ test "a judge who goes by a yes-or-no feature has it ranked first" {
     similar.learn(records, simulated.judgments(Distance.weighted([1.0, 0.0]), records, 300, 0))
   expect report.score.satisfied == 300
   expect report.features[0].feature == 0
+}
+
+test "the smallest differences have shares that add up to 1" {
+  tiny = each(5e-324, 1e-323)
+  report = similar.learn([[0.0, 0.0], [tiny, tiny]], [Judgment { closer: (0, 0), farther: (0, 1) }])
+  expect report.distance.kind() == :plain and "{report.score}" == "1 of 1"
+  expect report.features.all(each => (each.share - 0.5).abs() < 1e-9)
 }
