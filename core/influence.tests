@@ -1,3 +1,5 @@
+import math
+
 const records: List<List<F64>> = [[0.0, 0.0, 0.0], [3.0, 4000.0, 5.0], [0.0, 1.0, 0.0]]
 
 fn ranked(metric: Distance) -> Text {
@@ -77,3 +79,22 @@ test "a tie goes to the lower position, even if every share is zero" {
 }
 
 test "plain distance has nothing to drop" { expect top(Distance.plain(3), 1) == Distance.plain(3) }
+
+type Exponent = Int where -1080 <= it <= 400
+
+test "the shares add up to 1 unless they're all 0, at any scale" (
+  values: [[i8; 3]; 3],
+  coefficients: [[i8; 3]; 2],
+  exponent: Exponent,
+) {
+  // Either the records or the coefficients are scaled, and always to the smallest floats too.
+  scale = each(exponent, -1074, -1070)
+  (record_scale, axis_scale) = each((scale, 0), (0, scale))
+  judged = values.map(row => row.map(x => F64(x).ldexp(record_scale)))
+  axes = coefficients.map(row => row.map(x => F64(x).ldexp(axis_scale)))
+  metric = each(Distance.plain(3), Distance.weighted(axes[0]), Distance.projected(3, axes))
+  ranking = rank(metric, judged, [Judgment.triplet(0, 1, 2)])
+  is_still = judged.all(record => metric.between(judged[0], record) == 0.0)
+  expect ranking.all(each => 0.0 <= each.share <= 1.0)
+  expect (math.sum_of(ranking, each => each.share) - F64(Int(not is_still))).abs() < 1e-12
+}
