@@ -24,6 +24,7 @@ None.
     two features. This is measured by studies, and isn't a promise for every input.
 14. A feature that my judge ignores isn't ranked above those that the judge goes by, given enough
     judgments, even if another nearly repeats it. This is measured in the same way.
+15. The shares add up to 1, but for rounding, unless they're all 0.
 
 ## Other rules that a user would notice
 - One more held-back judgment is enough for a learned distance to be "better" than the plain one.

@@ -2,6 +2,8 @@
 
 part influence_proofs
 
+import math
+
 import ./distance { Distance }
 import ./judging { Judgment, Outcome, has_same_records }
 import ./problem { Problem }
@@ -26,14 +28,18 @@ pub fn rank(metric: Distance, records: [List<F64>], judgments: [Judgment]) -> Li
   for at, judgment in judgments {
     Outcome { closer, farther } = outcomes[at]
     for ((a, b), apart) in [(judgment.closer, closer), (judgment.farther, farther)] {
-      effects = effects_on(records[a], records[b], gains)
+      var effects = effects_on(records[a], records[b], gains)
       total = vector.length(effects)
       if not total.is_finite() { fail :out_of_range }
       if apart == 0.0 { continue }
 
       weight = min(apart, long) / long
       total_weight += weight
-      for feature, effect in effects { ranking[feature].share += weight * (effect / total).powi(2) }
+
+      // The squares needn't add up to 1, since a total near 5e-324 is rounded so coarsely.
+      for edit effect in effects { effect = (effect / total).powi(2) }
+      whole = math.sum(effects)
+      for feature, square in effects { ranking[feature].share += weight * (square / whole) }
     }
   }
 
