@@ -28,18 +28,14 @@ pub fn rank(metric: Distance, records: [List<F64>], judgments: [Judgment]) -> Li
   for at, judgment in judgments {
     Outcome { closer, farther } = outcomes[at]
     for ((a, b), apart) in [(judgment.closer, closer), (judgment.farther, farther)] {
-      var effects = effects_on(records[a], records[b], gains)
+      effects = effects_on(records[a], records[b], gains)
       total = vector.length(effects)
       if not total.is_finite() { fail :out_of_range }
       if apart == 0.0 { continue }
 
       weight = min(apart, long) / long
       total_weight += weight
-
-      // The squares needn't add up to 1, since a total near 5e-324 is rounded so coarsely.
-      for edit effect in effects { effect = (effect / total).powi(2) }
-      whole = math.sum(effects)
-      for feature, square in effects { ranking[feature].share += weight * (square / whole) }
+      for feature, part in parts_of(effects, total) { ranking[feature].share += weight * part }
     }
   }
 
@@ -103,6 +99,14 @@ fn leaders(ranking: [Influence], count: Int) -> List<Bool> {
 // The distance that each feature would put between two records by itself, apart from its sign.
 fn effects_on(a: [F64], b: [F64], gains: [F64]) -> List<F64> {
   List.filled_by(gains.size, i => gains[i] * (a[i] - b[i]))
+}
+
+// Divides 1 among some effects, by their squares. Dividing by their length isn't enough, since one
+// near 5e-324 is rounded so coarsely.
+fn parts_of(effects: [F64], length: F64) -> List<F64> {
+  squares = effects.map(effect => (effect / length).powi(2))
+  whole = math.sum(squares)
+  squares.map(square => square / whole)
 }
 
 // The longest distance outside the top tenth, leaving out zeros. It's 0 if they're all 0.
