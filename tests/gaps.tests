@@ -1,7 +1,7 @@
 // The gap between features that move together is learned if the judge goes by it.
 
 import random
-import similar { Distance, Options }
+import similar { Distance, Judgment, Options }
 
 import ../bench/judge
 
@@ -55,4 +55,26 @@ test "a gap is found from a ranking too" {
   (records, truth) = disguised(each(Disguise.all), each(3.0, 1e3, 1e9), each(0..2))
   judgments = judge.ranking(truth, records, 0)
   expect 100 * similar.learn(records, judgments).score.satisfied >= 95 * judgments.size
+}
+
+type Position = Int where 0 <= it < 8
+type Exponent = Int where -1080 <= it <= 85
+type Narrowness = Int where 0 <= it <= 55
+
+test "records with gaps are never refused, whatever their sizes up to 1e30" (
+  values: [[(i8, i8); 2]; 8],
+  scales: [(Exponent, Narrowness); 2],
+  outlier: Exponent,
+  drawn: List<[Position; 4]>,
+  seed: Int,
+) {
+  var records = values.map(row => [0, 1].flat_map(i => {
+    ((wide, gap), (exponent, narrowness)) = (row[i], scales[i])
+    [F64(wide).ldexp(exponent), (F64(wide) + F64(gap).ldexp(-narrowness)).ldexp(exponent)]
+  }))
+
+  records[0][0] = F64(1).ldexp(outlier)
+  judgments = drawn.map(at => Judgment { closer: (at[0], at[1]), farther: (at[2], at[3]) })
+  report = similar.learn(records, judgments, Options { seed })
+  expect report.score == similar.score(report.distance, records, judgments)
 }
