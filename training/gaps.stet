@@ -25,7 +25,7 @@ data Mix { coefficients: List<F64>, values: List<F64> }
 // Returns each gap's coefficients, which are scaled to make it as wide as a typical feature.
 pub fn find(examples: [Example], width: Size) -> List<List<F64>> {
   // The work grows with the cube of the width, and would then take longer than training does.
-  if 50 * examples.size < width * width { return [] }
+  if 25 * examples.size < width * width { return [] }
 
   count = min(examples.size, max(sample_size, width))
   var rows = List

@@ -38,7 +38,7 @@ test "a few wild values don't hide a gap" {
   expect gaps_of(rows) == ["-1 1 0"]
 }
 
-test "gaps aren't sought if the examples are fewer than a fiftieth of the width squared" {
+test "gaps aren't sought if the examples are fewer than a 25th of the width squared" {
   rows = independent(2).map(x => [x[0], x[0] + 1e-3 * x[1]] + List.filled(48, 0.0))
-  expect gaps_of(rows[..100]).size == 1 and gaps_of(rows[..98]).is_empty()
+  expect gaps_of(rows).size == 1 and gaps_of(rows[..198]).is_empty()
 }
