@@ -33,10 +33,8 @@ None.
 - A judgment is "contradictory" if it can't hold, alone or with some others, under any distance at
   all. One that only the returned distance gets wrong is "unexplained".
 - If the weights and the projection tie on the held-back judgments, the weights are chosen.
-- Training gives up the margin for a smaller one if that satisfies clearly more of the training
-  judgments: the misses have to fall by over 1.4 times their square root.
-- The projection only uses a gap between features if that satisfies clearly more, with each gap
-  counted as one miss. Until then, near-copies of a feature that matters split its share.
+- A smaller margin or a gap satisfies "clearly more" if the misses in training fall by over 1.4 times
+  their square root, with each gap counted as a miss. Neither is tried for one miss in a thousand.
 - A minor feature may get no weight if the training judgments are all past the margin without it.
 - The winner isn't trained again on the held-back judgments, so its scores describe it exactly.
 - Records with exactly equal values count as one record, in contradictions and in what's held back.
@@ -57,8 +55,8 @@ None.
 - With no judgments, the questions are picked at random, by the seed.
 - "Most useful" is an estimate, among a random sample of the open questions. So asking for more
   questions can change which come first.
-- A question is likely to be a tie, and comes last, if over a quarter of the committee's distances
-  find it at least twice as close a call as all but the closest twentieth of the judgments.
+- A question is likely to be a tie, and comes last, if over a quarter of the distances that choose
+  it find it at least twice as close a call as all but the closest twentieth of the judgments.
 - A question that's left out isn't taken as about to be answered, so one much like it may be given.
 - A question to leave out may repeat a record. It then leaves out nothing, since it isn't open.
 - If the questions to leave out name several missing records, the first is reported, going by

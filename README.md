@@ -30,6 +30,28 @@ fn main() {
 
 demo/main.stet is a fuller example, with a contradiction and a saved distance. Records, features and judgments are named by their positions, from 0. Features needn't be scaled first. A marker such as -9999 is taken as a number, so fill in the unknown values of a feature that may matter.
 
+## Close calls and related features
+
+Judgments can be close calls, such as the neighbors in a ranking. Training first pushes for the margin, and then settles for a smaller one if that satisfies clearly more of them.
+
+A judge can also go by a *gap*, which is a mix of features that nearly cancel out, such as an end time less a start time. The projection only uses a gap if that satisfies clearly more judgments, so two ignored features that nearly repeat each other get little share. Each figure here is the mean of 200 studies, from test/recovery.stet.
+
+| The judge goes by | and gives | Result |
+|-|-|-|
+| three weights, of five features | a ranking, among 100 records | 98.9% satisfied |
+| the same | a ranking, among 2,000 records | 99.9% satisfied |
+| the same | the 45 pairs of ten records, in order | 98.4% satisfied |
+| the duration of events that span a month | 500 triplets | right on 99.5% of new triplets |
+| the same | 500 triplets, with one in ten reversed | right on 99.0% of new triplets |
+| two features, and not a height in centimeters or in rounded inches | 100 or 500 triplets | a height was never first |
+
+These limits remain:
+
+- Training finds a local optimum, so a better distance may exist. With a short ranking, plain distance can still win by luck. With a long one and many features, a projection can leave a few in a hundred unsatisfied.
+- A gap can be missed if wild values break it in over a fifth of the pairs, or it's under about 1e-12 of its features. Gaps are only sought if the training judgments number at least a 25th of the feature count squared, which is 100 for 50 features, and 10,000 for 500. If you know of a gap, give it as a feature.
+- A share goes by what a feature would do alone, so the features of a gap that's in use take nearly all of the shares, even if another matters as much.
+- If the judge goes by one of two near-copies, they split its share until enough judgments tell them apart.
+
 ## Choosing what to ask
 
 If a person has to give each judgment, work in rounds. `similar.suggest(records, judgments, count)` returns `count` open questions, most useful first, or all of them if there are fewer. You can start with no judgments, and the first round is then random.
@@ -58,19 +80,28 @@ Two questions are the same if they compare the same two pairs, and exactly equal
 - A chain of one or more judgments leads from either of its pairs to the other, each one's farther pair being the next one's closer pair. Any judgment can be in a chain, unless its farther pair is of exactly equal records.
 - It's the same as one to leave out.
 
+**If the judge can't choose, record no judgment, and put that question in `leave_out` from then on.** A guess would be learned from. A question that's a far closer call than those already answered is taken for a likely tie, and only given when no others are left among those considered. In 200 studies from test/ties.stet, of a judge who goes by one feature of four, these were the shares of ties after the first round:
+
+| The feature is | Random triplets | Suggested |
+|-|-:|-:|
+| 0 or 1 | 50% | under 0.1% |
+| a whole number from 0 to 4 | 27% | under 0.1% |
+
+Ties are harder to foresee if the judge goes by several such features. With two of three levels each, 18% of the suggested questions were ties.
+
 The package trains distances on several samples of your judgments, and picks the questions that they disagree on most, while avoiding several about the same disagreement. In simulated studies of 80 records with ten features, five rounds of 30 questions gave a distance that was wrong on this share of new triplets. Each figure is the mean of 200 studies, from slow/useful.stet.
 
 | The judge goes by | and | Random triplets | Suggested |
 |-|-|-:|-:|
-| three weights | reverses one answer in ten | 4.9% | 2.1% |
-| three weights | is unsure about close calls | 6.1% | 2.8% |
-| a projection on two axes | reverses one answer in ten | 23.1% | 16.6% |
-| a projection on two axes | is unsure about close calls | 17.5% | 9.8% |
-| plain distance | reverses one answer in ten | 0.09% | 0.04% |
+| three weights | reverses one answer in ten | 4.8% | 2.2% |
+| three weights | is unsure about close calls | 6.3% | 2.9% |
+| a projection on two axes | reverses one answer in ten | 23.2% | 16.5% |
+| a projection on two axes | is unsure about close calls | 17.8% | 10.0% |
+| plain distance | reverses one answer in ten | 0.09% | 0.03% |
 
 **Chosen questions are harder than random ones, so the scores on them understate how good the distance is.** That goes for the held-back scores too. For a fair figure, collect some random triplets as well, keep them out of learning, and use `similar.score`.
 
-A round of that study takes a few hundredths of a second. With 10,000 records of 50 features and 100,000 judgments, 100 questions took about as long as learning did, and up to five times as long when hardly any were open. Listing all 3.9 million questions of 200 records took 42 seconds and 510 MB.
+A round of that study takes a few hundredths of a second. With 10,000 records of 50 features and 100,000 judgments, 100 questions took about a third longer than learning did, and up to five times as long when hardly any were open. Listing all 3.9 million questions of 200 records with ten features took 19 seconds and 430 MB.
 
 ## Measuring fewer features
 
@@ -97,16 +128,19 @@ fn show_needed(records: [List<F64>], judgments: [Judgment]) {
 
 Records keep their full size, so put 0 for each of the others. A dropped feature is still in the report's `features`, with a share of 0. But don't go by the shares, since a feature that's in use also has a share of 0 if it moves none of the judged pairs.
 
+A limit can spend two places on one measurement that's given twice, so give it once.
+
 **If plain distance wins, you still need every feature.** It has no coefficients, so the limit leaves it as it is, and a tight limit makes it likelier to win. The learned distances are still in `candidates`, with their scores.
 
 ## Rounding noise
 
 In training, the two values that a pair has for a feature count as equal when they differ by no more than 1e-14 times the larger of their absolute values, as 0.3 and 0.1 + 0.2 do. A feature that differs only in this way within the training pairs, such as a total of proportions, gets a weight of exactly zero, and a coefficient of exactly zero on every axis. A judgment whose farther pair differs only in this way has no vote in training, but still counts in the scores.
 
-The numbers alone can't always tell noise from a real difference, so the rule has two limits:
+The numbers alone can't always tell noise from a real difference, so the rule has three limits:
 
 - Real differences that are so small beside their values, such as 1e15 against 1e15 + 1, are lost, unless you first subtract the offset.
 - Noise around zero, such as 0 against 1e-16, still counts as a difference.
+- Noise from a 32-bit float, such as 0.3 against 0.30000001192092896, counts as a real difference.
 
 The rule is only for training and for choosing questions. `between`, `transform`, plain distance, saved distances, the scores and the shares use the numbers exactly as given. So under `max_features`, noise in a feature that also has real differences can settle a close call over which is kept. Records have to be exactly equal to count as one, in contradictions and in what's held back.
 
@@ -118,11 +152,11 @@ The rule is only for training and for choosing questions. `between`, `transform`
 | `score` | How many of all the judgments it satisfies. The closer pair has to be strictly closer. |
 | `candidates` | Plain distance, the weights and the projection, each with its `training` and `held_back` scores. |
 | `held_back` | The judgments that training didn't see. |
-| `features` | Each feature and its `share` of the distance over the judged pairs, largest first. |
+| `features` | Each feature and its `share` of the distance over the judged pairs, largest first. The shares add up to 1, but for rounding, unless they're all 0. |
 | `unreconciled` | The problem judgments, furthest from being satisfied first. One is `contradictory` if no distance at all could satisfy it, alone or along with certain others. Every side of a contradiction is listed, and `outcome.is_satisfied()` says which side the distance took. Any other unsatisfied judgment is `unexplained`. |
 | `contradiction_with(judgment)` | A smallest contradiction that includes that judgment, if there is one. Each call is a search, so on large, tangled data, ask only about the findings that you show. |
 
-With few judgments, a win on the held-back ones can be luck, so look at `candidates`.
+With few judgments, a win on the held-back ones can be luck, so look at `candidates`. Many repeats of one close call can decide which candidate wins, since each counts in the scores.
 
 A `Distance` has `between(a, b)`, and `transform(record)`, which gives coordinates for a plot or a nearest-neighbor index. Two points are as far apart as `between` says, except for rounding, which grows with their distance from the origin. Its coefficients are in `model`, and a learned one's overall scale means nothing. Save it with `json.encode`, and load it with `json.decode<similar.Distance>`. `similar.score(distance, records, judgments)` tries it on new judgments.
 
@@ -134,16 +168,16 @@ Pass them last, as in `similar.learn(records, judgments, similar.Options { max_a
 
 | Option | Default | |
 |-|-|-|
-| `margin` | 0.2 | Training pushes until the farther pair is this much farther apart: 0.2 is 20%. |
+| `margin` | 0.2 | Training pushes until the farther pair is this much farther apart: 0.2 is 20%. It settles for less if that satisfies clearly more judgments. |
 | `held_back_percent` | 25 | The share of distinct comparisons to hold back, from 1 to 99. |
 | `max_axes` | 4 | The size of the projection. |
-| `max_steps` | 100 | The limit for each of training's three stages. |
+| `max_steps` | 100 | The limit for each stage of training. There are three, and more for close calls and gaps. |
 | `seed` | 0 | Decides what's held back, and where the projection starts. The same input always gives the same report. |
 | `max_features` | no limit | The most features that a learned distance may use, from 1. |
 
 `suggest` holds nothing back, ignores `max_features`, and trains for at most 30 steps a stage. Its `seed` decides which questions are considered, and the same input always gives the same list.
 
-With 50 features, bench/main.stet took about 2 seconds for 100,000 judgments, and 23 seconds and 830 MB for a million. If some of a feature's differences are over 30 times its median one, training is repeated, at most twice, with that feature starting out small. A limit on the features adds about a tenth to the time.
+With 50 features, bench/main.stet took about 6 seconds for 100,000 judgments, and from 30 to 60 seconds and 850 MB for a million, on a busy machine. Gaps or very close calls can double the time. If some of a feature's differences are over 30 times its median one, training is repeated, at most twice, with that feature starting out small. A limit on the features adds about a tenth to the time.
 
 ## What's proved
 
@@ -180,13 +214,13 @@ Noise and questions (that the limit for rounding noise is 1e-14 is only tested):
 ## What's only tested
 
 - That `between` follows its formula (the proved laws would allow 0 for every pair), that `transform`'s points are that far apart, and that a saved distance loads unchanged.
-- That training recovers simulated judges, even ones who make mistakes, and that the features they ignore get little weight, even with wild values. It finds a local optimum, so a better distance may exist.
+- That training recovers simulated judges, even ones who make mistakes, and that the features they ignore get little weight, even with wild values. That goes for close calls, gaps and near-copies too, which are measured by the studies above, and aren't a promise for every input.
 - That rounding noise doesn't change the other features' trained weights or coefficients, that a farther pair with only noise has no vote, and that differences past the limit are learned from.
 - That each option has its effect, that the right share is held back, and that the answers given don't affect which.
 - Which judgments are contradictory, and that `contradiction_with` gives a smallest contradiction. The graph library's search for cycles isn't proved, so `learn` is compared with slow models on generated judgments of eight records, and tried on rings of up to 10,000.
-- The features' shares, and the order of `features` and `unreconciled`.
+- The features' shares, that they add up to 1, and the order of `features` and `unreconciled`.
 - That putting 0 for a dropped feature changes no distance, and that suggested questions don't depend on `max_features`.
-- That suggested questions lead to a better distance than random ones, their order, and how long they take. Which `Problem` bad input gets, that an answer makes the right judgment, and that a saved question loads unchanged.
+- That suggested questions lead to a better distance than random ones, that few are ties, their order, and how long they take. Which `Problem` bad input gets, that an answer makes the right judgment, and that a saved question loads unchanged.
 - That no call panics. Indexes inside the package that the compiler doesn't prove are checked at run time.
 
-`stet test --scripts` also runs test/large.stet, which learns from 100,000 judgments of 50 features, test/useful.stet, which runs 50 of the studies above for each judge, and test/waiting.stet, which times `suggest` at full size. The scripts in slow/ run all 200, and the hardest timing cases. Run those by hand, after `stet build`.
+`stet test --scripts` also runs test/large.stet, which learns from 100,000 judgments of 50 features, test/recovery.stet and test/ties.stet, which run their studies in full, test/useful.stet, which runs 50 of the studies of suggested questions for each judge, and test/waiting.stet, which times `suggest` at full size. The scripts in slow/ run all 200, and the hardest timing cases. Run those by hand, after `stet build`.
