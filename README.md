@@ -177,7 +177,7 @@ Pass them last, as in `similar.learn(records, judgments, similar.Options { max_a
 
 `suggest` holds nothing back, ignores `max_features`, and trains for at most 30 steps a stage. Its `seed` decides which questions are considered, and the same input always gives the same list.
 
-With 50 features, bench/main.stet took about 6 seconds for 100,000 judgments, and from 30 to 60 seconds and 850 MB for a million, on a busy machine. Gaps or very close calls can double the time. If some of a feature's differences are over 30 times its median one, training is repeated, at most twice, with that feature starting out small. A limit on the features adds about a tenth to the time.
+With 50 features, bench/main.stet took about 6 seconds for 100,000 judgments, and from 30 to 60 seconds and 850 MB for a million, on a busy machine. Gaps or very close calls can make it two or three times as slow. If some of a feature's differences are over 30 times its median one, training is repeated, at most twice, with that feature starting out small. A limit on the features adds about a tenth to the time.
 
 ## What's proved
 
