@@ -5,6 +5,7 @@ import similar { Distance, Judgment, Options, Report }
 
 import ../core/influence
 import ../training/simulated
+import ./readme
 
 fn limited(records: [List<F64>], judgments: [Judgment], max_features: similar.Positive) -> Report {
   similar.learn(records, judgments, Options { max_features })
@@ -57,34 +58,25 @@ fn every_question(records: [List<F64>], judge: fn([Int]) -> Int) -> List<Judgmen
 
 fn whole(x: F64) -> Int { x.to_int() else panic("the records hold whole numbers") }
 
-const sweets: List<List<F64>> = [[90.0, 1.0], [10.0, 2.0], [80.0, 5.0], [20.0, 8.0], [95.0, 9.0]]
-
-const sweet_judgments: List<Judgment> = [
-  Judgment.triplet(0, 1, 4),
-  Judgment.triplet(0, 1, 2),
-  Judgment.triplet(1, 0, 3),
-  Judgment.triplet(4, 3, 2),
-  Judgment { closer: (3, 4), farther: (0, 2) },
-]
-
 test "README.md's example only needs the sweetness" {
-  report = limited(sweets, sweet_judgments, 1)
+  report = limited(readme.records, readme.judgments, 1)
   expect report.distance.kind() == :weights and "{report.score}" == "5 of 5"
   expect needed_features(report.distance) == [1]
   expect report.features
     == [similar.Influence { feature: 1, share: 1.0 }, similar.Influence { feature: 0, share: 0.0 }]
   expect report.distance.between([90.0, 1.0], [10.0, 1.0]) == 0.0
-  expect similar.learn(sweets, sweet_judgments).distance.between([90.0, 1.0], [10.0, 1.0]) > 0.0
+  expect similar.learn(readme.records, readme.judgments).distance.between([90.0, 1.0], [10.0, 1.0])
+    > 0.0
 }
 
 test "a limit that's at least the number of features changes nothing" {
-  report = limited(sweets, sweet_judgments, each(2, 1_000_000_000_000))
-  expect is_same(report, similar.learn(sweets, sweet_judgments))
+  report = limited(readme.records, readme.judgments, each(2, 1_000_000_000_000))
+  expect is_same(report, similar.learn(readme.records, readme.judgments))
 }
 
 test "plain distance is left as it is" {
-  report = limited(sweets, [], 1)
-  expect report.distance == Distance.plain(2) and is_same(report, similar.learn(sweets, []))
+  report = limited(readme.records, [], 1)
+  expect report.distance == Distance.plain(2) and is_same(report, similar.learn(readme.records, []))
   expect report.distance.between([0.0, 0.0], [3.0, 4.0]) == 5.0
   expect needed_features(report.distance) == [0, 1]
 }

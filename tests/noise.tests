@@ -3,25 +3,19 @@
 import similar { Distance, Judgment, Report }
 
 import ../training/simulated
+import ./readme
 
 const noisy = 0.30000000000000004
 
 expect 0.1 + 0.2 == noisy
 
-const prices: List<F64> = [90.0, 10.0, 80.0, 20.0, 95.0]
-const sweetnesses: List<F64> = [1.0, 2.0, 5.0, 8.0, 9.0]
+const prices: List<F64> = readme.records.map(record => record[0])
+const sweetnesses: List<F64> = readme.records.map(record => record[1])
 
 // Learns from the judgments of README.md's example, with these features for its five records.
 fn learn_example(features: [List<F64>]) -> Report {
   records = List.filled_by(5, i => features.map(values => values[i]))
-  judgments = [
-    Judgment.triplet(0, 1, 4),
-    Judgment.triplet(0, 1, 2),
-    Judgment.triplet(1, 0, 3),
-    Judgment.triplet(4, 3, 2),
-    Judgment { closer: (3, 4), farther: (0, 2) },
-  ]
-  report = similar.learn(records, judgments)
+  report = similar.learn(records, readme.judgments)
   expect report.held_back == [0, 3]
   report
 }

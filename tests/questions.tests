@@ -2,6 +2,7 @@ import json
 import similar { Judgment, Options, Problem, Question }
 
 import ../training/simulated
+import ./readme
 import ./tangled { Steps }
 
 fn question(anchor: Int, first: Int, second: Int) -> Question { Question { anchor, first, second } }
@@ -77,14 +78,7 @@ test "records that differ only by noise are each asked about, but never together
 }
 
 test "README.md's example leaves 26 questions, and one more judgment settles three" {
-  records: List<List<F64>> = [[90.0, 1.0], [10.0, 2.0], [80.0, 5.0], [20.0, 8.0], [95.0, 9.0]]
-  judgments: List<Judgment> = [
-    Judgment.triplet(0, 1, 4),
-    Judgment.triplet(0, 1, 2),
-    Judgment.triplet(1, 0, 3),
-    Judgment.triplet(4, 3, 2),
-    closer(3, 4, 0, 2),
-  ]
+  (records, judgments) = (readme.records, readme.judgments)
   all = sorted(similar.suggest(records, [], 100))
   before = sorted(similar.suggest(records, judgments, 100))
   after = sorted(similar.suggest(records, judgments + [closer(0, 2, 0, 3)], 100))
