@@ -1,12 +1,10 @@
-// The ways that judgments are collected from a judge who goes by `truth` and never slips. Tests and
-// studies share these.
+// The simulated judge, who goes by the distance `truth`, and the ways to collect its judgments.
+// Every test, study and timing uses this one. It never slips, so they reverse its answers for that.
 
 import random { Rng }
 import similar { Distance, Judgment, Pair, Question }
 
-pub fn normal_records(count: Size, feature_count: Size, edit rng: Rng) -> List<List<F64>> {
-  List.filled_by(count, _ => List.filled_by(feature_count, _ => rng.normal()))
-}
+import ./draw
 
 // The judge's answer, or none if it's a tie.
 pub fn answer(truth: Distance, records: [List<F64>], question: Question) -> Judgment? {
@@ -16,28 +14,51 @@ pub fn answer(truth: Distance, records: [List<F64>], question: Question) -> Judg
   question.answer(if first < second { :first } else { :second })
 }
 
-// Answers to random questions that aren't ties.
+pub fn reversed(judgment: Judgment) -> Judgment {
+  Judgment { closer: judgment.farther, farther: judgment.closer }
+}
+
+// Random triplets of three different records, each of which the judge agrees with. Some tests'
+// figures are for exactly these draws.
 pub fn random_triplets(
   truth: Distance,
   records: [List<F64>],
   count: Size,
   edit rng: Rng,
 ) -> List<Judgment> {
-  positions = List.filled_by(records.size, i => Int(i))
   var judgments = List<Judgment>()
   while judgments.size < count {
-    three = rng.sample(positions, 3)
-    question = Question { anchor: three[0], first: three[1], second: three[2] }
-    if answer(truth, records, question) is some(judgment) { judgments.push(judgment) }
+    question = draw.any_question(records.size, edit rng)
+    judgment = question.answer(:first)
+    if question.anchor != question.first and holds(truth, records, judgment) {
+      judgments.push(judgment)
+    }
   }
 
   judgments
+}
+
+// The same, for a test that has a seed and no generator.
+pub fn seeded_triplets(
+  truth: Distance,
+  records: [List<F64>],
+  count: Size,
+  seed: Int,
+) -> List<Judgment> {
+  var rng = random.stream(seed, 2)
+  random_triplets(truth, records, count, edit rng)
 }
 
 // The share of random questions about these records that a distance answers as the judge does.
 pub fn agreement(learned: Distance, truth: Distance, records: [List<F64>], edit rng: Rng) -> F64 {
   score = similar.score(learned, records, random_triplets(truth, records, 1000, edit rng))
   F64(score.satisfied) / F64(score.total)
+}
+
+// The same, on uniform records that no test trains on.
+pub fn agreement_on_new_records(learned: Distance, truth: Distance) -> F64 {
+  var rng = random.stream(-1, 2)
+  agreement(learned, truth, draw.uniform_records(100, truth.feature_count, -1), edit rng)
 }
 
 // `late_ties` counts the ties after the first round, which is random.
@@ -93,7 +114,12 @@ fn in_order(truth: Distance, records: [List<F64>], pairs: [Pair]) -> List<Judgme
   sorted = pairs.sorted_by(pair => apart(truth, records, pair))
   List
     .filled_by(sorted.size - 1, i => Judgment { closer: sorted[i], farther: sorted[i + 1] })
-    .filter(each => apart(truth, records, each.closer) < apart(truth, records, each.farther))
+    .filter(each => holds(truth, records, each))
+}
+
+// Whether a distance puts a judgment's closer pair strictly closer.
+pub fn holds(metric: Distance, records: [List<F64>], judgment: Judgment) -> Bool {
+  apart(metric, records, judgment.closer) < apart(metric, records, judgment.farther)
 }
 
 fn apart(truth: Distance, records: [List<F64>], pair: Pair) -> F64 {

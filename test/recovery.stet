@@ -5,6 +5,7 @@ import parallel
 import random
 import similar { Distance, Judgment }
 
+import ../bench/draw
 import ../bench/judge
 
 const study_count = 200
@@ -27,13 +28,13 @@ fn three_weights() -> Distance { Distance.weighted([3.0, 2.0, 1.0, 0.0, 0.0]) }
 
 fn ranked(record_count: Size, seed: Int) -> F64 {
   var rng = random.new(seed)
-  records = judge.normal_records(record_count, 5, edit rng)
+  records = draw.normal_records(record_count, 5, edit rng)
   satisfied(records, judge.ranking(three_weights(), records, 0))
 }
 
 fn ordered_pairs(seed: Int) -> F64 {
   var rng = random.new(seed)
-  records = judge.normal_records(10, 5, edit rng)
+  records = draw.normal_records(10, 5, edit rng)
   satisfied(records, judge.all_pairs_in_order(three_weights(), records))
 }
 

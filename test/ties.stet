@@ -6,6 +6,7 @@ import parallel
 import random
 import similar { Distance }
 
+import ../bench/draw
 import ../bench/judge
 
 const study_count = 200
@@ -25,7 +26,7 @@ fn at_most(allowed: F64, levels: Int) -> Bool {
 
 // This is of the 120 questions after the first round.
 fn tie_percent(levels: Int, seed: Int) -> F64 {
-  var rng = random.new(seed), records = judge.normal_records(80, 4, edit rng)
+  var rng = random.new(seed), records = draw.normal_records(80, 4, edit rng)
   for edit record in records { record[0] = F64(rng.below(levels)) }
   asked = judge.interview(Distance.weighted([1.0, 0.0, 0.0, 0.0]), records)
   100.0 * F64(asked.late_ties) / 120.0

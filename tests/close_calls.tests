@@ -3,8 +3,8 @@
 import random
 import similar { Distance, Options }
 
+import ../bench/draw
 import ../bench/judge
-import ../training/simulated
 
 test "a ranking of 99 records gives the judge's weights" {
   records: List<List<F64>> =
@@ -26,13 +26,13 @@ test "nearly all of a flawless judge's answers are satisfied, however they're co
   )
   seed = each(0..2)
   var rng = random.new(seed)
-  records = judge.normal_records(300, 5, edit rng)
+  records = draw.normal_records(300, 5, edit rng)
   judgments = match each(Way.all) {
     :one_ranking => judge.ranking(truth, records, 0)
     :several_rankings => [0, 1, 2].flat_map(anchor => judge.ranking(truth, records[..100], anchor))
     :all_pairs => judge.all_pairs_in_order(truth, records[..25])
     :ranking_and_triplets =>
-      judge.ranking(truth, records[..200], 0) + simulated.judgments(truth, records, 100, seed)
+      judge.ranking(truth, records[..200], 0) + judge.seeded_triplets(truth, records, 100, seed)
   }
 
   report = similar.learn(records, judgments, Options { margin: each(0.2, 1.0), seed })

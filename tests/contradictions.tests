@@ -3,7 +3,7 @@
 
 import similar { Judgment, Options, Report }
 
-import ../training/simulated
+import ../bench/draw
 import ./tangled { Steps, name }
 
 // Looks for distances that satisfy all of these, by pushing each farther pair past its closer one.
@@ -80,7 +80,7 @@ fn ring(size: Size) -> List<Judgment> {
 
 test "a ring of any length is a contradiction, until one judgment is taken out" {
   size = each(2, 3, 4, 5, 6, 7, 30, 3000)
-  records = simulated.records(size + 1, 2, 0)
+  records = draw.uniform_records(size + 1, 2, 0)
   report = similar.learn(records, ring(size), Options { max_steps: 1 })
   everyone = List.filled_by(size, i => Int(i))
   expect contradictory(report) == everyone
@@ -89,7 +89,7 @@ test "a ring of any length is a contradiction, until one judgment is taken out" 
 }
 
 test "a shortcut across a ring makes a smaller contradiction" {
-  report = similar.learn(simulated.records(9, 2, 0), ring(8) + [Judgment.triplet(0, 5, 1)])
+  report = similar.learn(draw.uniform_records(9, 2, 0), ring(8) + [Judgment.triplet(0, 5, 1)])
   expect report.contradiction_with(0) is some(short) and short == [0, 1, 2, 3, 8]
   expect report.contradiction_with(4) is some(long) and long == [4, 5, 6, 7, 0, 1, 2, 3]
 }

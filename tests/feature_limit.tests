@@ -4,7 +4,8 @@ import json
 import similar { Distance, Judgment, Options, Report }
 
 import ../core/influence
-import ../training/simulated
+import ../bench/draw
+import ../bench/judge
 import ./readme
 
 fn limited(records: [List<F64>], judgments: [Judgment], max_features: similar.Positive) -> Report {
@@ -139,7 +140,7 @@ test "suggested questions don't depend on the limit" {
 }
 
 test "the held-back judgments have no say in which features are kept" {
-  var records = simulated.records(120, 4, 0)
+  var records = draw.uniform_records(120, 4, 0)
   judgments = List.filled_by(40, i => Judgment.triplet(3 * i, 3 * i + 1, 3 * i + 2))
   before = limited(records, judgments, 1)
 
@@ -153,21 +154,21 @@ test "the held-back judgments have no say in which features are kept" {
 
 test "the weights and the projection each keep their own features" {
   // Only a projection can follow the difference between the first two, which move together.
-  var records = simulated.records(50, 3, 0)
+  var records = draw.uniform_records(50, 3, 0)
   for edit record in records {
     record[0] *= 100.0
     record[1] += record[0]
   }
 
   truth = Distance.projected(3, [[1.0, -1.0, 0.0], [0.0, 0.0, 0.7]])
-  report = limited(records, simulated.judgments(truth, records, 300, 0), 2)
+  report = limited(records, judge.seeded_triplets(truth, records, 300, 0), 2)
   expect needed_features(report.candidates[1].distance).has(2)
   expect needed_features(report.candidates[2].distance) == [0, 1]
 }
 
 test "plain distance wins if the limit leaves the learned ones worse" {
-  records = simulated.records(50, 4, 0)
-  judgments = simulated.judgments(Distance.weighted([2.0, 1.0, 1.0, 1.0]), records, 400, 0)
+  records = draw.uniform_records(50, 4, 0)
+  judgments = judge.seeded_triplets(Distance.weighted([2.0, 1.0, 1.0, 1.0]), records, 400, 0)
   expect similar.learn(records, judgments).distance.kind() != :plain
   expect limited(records, judgments, 1).distance == Distance.plain(4)
 }

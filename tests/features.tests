@@ -1,11 +1,12 @@
 import similar { Distance, Judgment }
 
-import ../training/simulated
+import ../bench/draw
+import ../bench/judge
 
 test "the judge's feature is ranked first, though another has far larger numbers" {
-  var records = simulated.records(40, 3, 0)
+  var records = draw.uniform_records(40, 3, 0)
   for edit record in records { record[0] *= 1e6 }
-  judgments = simulated.judgments(Distance.weighted([0.0, 0.0, 1.0]), records, 150, 0)
+  judgments = judge.seeded_triplets(Distance.weighted([0.0, 0.0, 1.0]), records, 150, 0)
   top = similar.learn(records, judgments).features[0]
   expect top.feature == 2 and top.share > 0.95
 }
@@ -16,8 +17,8 @@ test "the shares are the returned distance's, over all of the judged pairs" {
     Distance.weighted([1.0, 0.0, 3.0, 0.0]),
     Distance.projected(4, [[1.0, -1.0, 0.5, 0.0]]),
   )
-  records = simulated.records(50, 4, 0)
-  judgments = simulated.judgments(truth, records, 300, 0)
+  records = draw.uniform_records(50, 4, 0)
+  judgments = judge.seeded_triplets(truth, records, 300, 0)
   report = similar.learn(records, judgments)
   expect report.distance.kind() == truth.kind()
 
@@ -49,29 +50,29 @@ test "the shares are the returned distance's, over all of the judged pairs" {
 
 test "two copies of an irrelevant feature don't look influential by canceling out" {
   seed = each(0..4)
-  var records = simulated.records(50, 4, seed)
+  var records = draw.uniform_records(50, 4, seed)
   for edit record in records { record[3] = record[2] * 1.8 + 32.0 }
   truth = Distance.projected(4, [[1.0, -1.0, 0.0, 0.0]])
-  report = similar.learn(records, simulated.judgments(truth, records, 300, seed))
+  report = similar.learn(records, judge.seeded_triplets(truth, records, 300, seed))
   expect report.features.all(each => (each.share < 0.01) == (each.feature >= 2))
 
   // In these new records, the two are no longer copies.
-  expect simulated.agreement(report.distance, truth) >= 97
+  expect judge.agreement_on_new_records(report.distance, truth) >= 0.97
 }
 
 test "it finds a small difference between features that move together" {
   seed = each(0..4)
-  records = simulated.records(50, 7, seed).map(row => row[1..].map(x => x + 100.0 * row[0]))
+  records = draw.uniform_records(50, 7, seed).map(row => row[1..].map(x => x + 100.0 * row[0]))
   truth = Distance.projected(6, [[1.0, -1.0, 0.0, 0.0, 0.0, 0.0]])
-  report = similar.learn(records, simulated.judgments(truth, records, 300, seed))
-  expect simulated.agreement(report.distance, truth) >= 95
+  report = similar.learn(records, judge.seeded_triplets(truth, records, 300, seed))
+  expect judge.agreement_on_new_records(report.distance, truth) >= 0.95
 }
 
 test "a judge who goes by a yes-or-no feature has it ranked first" {
-  var records = simulated.records(60, 2, 0)
+  var records = draw.uniform_records(60, 2, 0)
   for edit record in records { record = [record[0].round(), 100.0 * record[1]] }
   report =
-    similar.learn(records, simulated.judgments(Distance.weighted([1.0, 0.0]), records, 300, 0))
+    similar.learn(records, judge.seeded_triplets(Distance.weighted([1.0, 0.0]), records, 300, 0))
   expect report.score.satisfied == 300
   expect report.features[0].feature == 0
 }

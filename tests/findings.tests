@@ -1,6 +1,7 @@
 import similar { Distance, Judgment }
 
-import ../training/simulated
+import ../bench/draw
+import ../bench/judge
 import ./tangled { Steps }
 
 test "both sides of a contradiction are listed with the unexplained, worst first" {
@@ -39,9 +40,9 @@ test "findings go by the ratio of their two distances, and a tie is in the middl
 
 test "a judge's slips are at the top of the list" {
   truth = Distance.weighted([1.0, 0.0, 0.0])
-  records = simulated.records(60, 3, 0)
-  var judgments = simulated.judgments(truth, records, 200, 0)
-  for slip in [5, 50, 150] { judgments[slip] = simulated.reversed(judgments[slip]) }
+  records = draw.uniform_records(60, 3, 0)
+  var judgments = judge.seeded_triplets(truth, records, 200, 0)
+  for slip in [5, 50, 150] { judgments[slip] = judge.reversed(judgments[slip]) }
   listed = similar.learn(records, judgments).unreconciled.map(each => Int(each.judgment))
   expect listed[..3].sorted() == [5, 50, 150]
 }

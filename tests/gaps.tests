@@ -3,6 +3,7 @@
 import random
 import similar { Distance, Judgment, Options }
 
+import ../bench/draw
 import ../bench/judge
 
 test "a judge who goes by a meeting's duration is found, from its start and end" {
@@ -29,7 +30,7 @@ type Blemish = clean | typo | marker
 // The first feature is unrelated. The judge goes by what's left of the last, without the other two.
 fn disguised(disguise: Disguise, spread: F64, seed: Int) -> (List<List<F64>>, Distance) {
   var rng = random.new(seed)
-  var records = judge.normal_records(200, 4, edit rng)
+  var records = draw.normal_records(200, 4, edit rng)
   for edit record in records {
     for edit x in record[1..3] { x *= spread }
     record[3] += disguise.by_x * record[1] + disguise.by_y * record[2]

@@ -1,6 +1,6 @@
 import similar { Judgment, Options, Percent }
 
-import ../training/simulated
+import ../bench/judge
 import ./tangled { Steps }
 
 fn question(judgment: Judgment) -> (Int, Int) {
@@ -42,7 +42,7 @@ test "other answers to the held-back questions change neither the split nor what
         )
       )
     } else if not is_kept[i % 5] {
-      judgments[i] = simulated.reversed(judgment)
+      judgments[i] = judge.reversed(judgment)
     }
   }
 
@@ -58,8 +58,7 @@ test "other answers to the held-back questions change neither the split nor what
 test "every answer to a question is a vote, and the majority wins" {
   // There's only one question, so nothing is held back.
   first = Judgment.triplet(0, 1, 2)
-  (majority, minority) =
-    each((first, simulated.reversed(first)), (simulated.reversed(first), first))
+  (majority, minority) = each((first, judge.reversed(first)), (judge.reversed(first), first))
   report =
     similar.learn([[0.0, 0.0], [1.0, 0.0], [0.0, 1.0]], [minority, majority, majority, majority])
   expect report.candidates[each(1, 2)].training == similar.Score { satisfied: 3, total: 4 }

@@ -1,20 +1,21 @@
 import similar { Distance, Judgment, Options, Problem }
 
-import ../training/simulated
+import ../bench/draw
+import ../bench/judge
 
 fn weighted_judge() -> Distance { Distance.weighted([1.0, 0.0, 0.0, 0.0]) }
 
 test "it chooses the kind of distance that the judge went by" {
   truth = each(Distance.plain(4), weighted_judge(), Distance.projected(4, [[1.0, -1.0, 0.5, 0.0]]))
-  records = simulated.records(50, 4, 0)
-  report = similar.learn(records, simulated.judgments(truth, records, 300, 0))
+  records = draw.uniform_records(50, 4, 0)
+  report = similar.learn(records, judge.seeded_triplets(truth, records, 300, 0))
   expect report.distance.kind() == truth.kind()
-  expect simulated.agreement(report.distance, truth) >= 97
+  expect judge.agreement_on_new_records(report.distance, truth) >= 0.97
 }
 
 test "a tie keeps plain distance" {
-  records = simulated.records(20, 1, 0)
-  report = similar.learn(records, simulated.judgments(Distance.plain(1), records, 40, 0))
+  records = draw.uniform_records(20, 1, 0)
+  report = similar.learn(records, judge.seeded_triplets(Distance.plain(1), records, 40, 0))
   expect report.candidates.all(each => each.held_back.satisfied == report.held_back.size)
   expect report.distance == Distance.plain(1)
 }
@@ -26,12 +27,12 @@ test "with nothing to hold back, plain distance is kept even though it's wrong" 
 }
 
 test "nothing is learned from the held-back judgments, or from records that only they name" {
-  var records = simulated.records(120, 4, 0)
+  var records = draw.uniform_records(120, 4, 0)
   var judgments = List.filled_by(40, i => Judgment.triplet(3 * i, 3 * i + 1, 3 * i + 2))
   options = Options { seed: each(0..3) }
   before = similar.learn(records, judgments, options)
   for i in before.held_back {
-    judgments[i] = simulated.reversed(judgments[i])
+    judgments[i] = judge.reversed(judgments[i])
     records[3 * i][0] += 1000.0
   }
 

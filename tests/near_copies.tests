@@ -4,8 +4,8 @@ import math
 import random { Rng }
 import similar { Distance, Options }
 
+import ../bench/draw
 import ../bench/judge
-import ../training/simulated
 
 test "a height in centimeters and in rounded inches has almost no share" {
   records: List<List<F64>> = [
@@ -50,7 +50,7 @@ test "the judge's features come first, however the ignored ones repeat each othe
   (needs_gap, slip_count) = each((false, 0), (false, 40), (true, 0))
 
   // With `needs_gap`, the judge goes by a gap between the first two, and by a minor third feature.
-  var rng = random.new(0), records = judge.normal_records(60, 3, edit rng)
+  var rng = random.new(0), records = draw.normal_records(60, 3, edit rng)
   for edit record in records {
     if needs_gap { record[1] = record[0] + 0.01 * record[1] }
     record.append(repeated(repeat, error, edit rng))
@@ -60,13 +60,13 @@ test "the judge's features come first, however the ignored ones repeat each othe
   third = if needs_gap { 0.005 } else { 1.0 }
   truth = Distance.projected(records[0].size, [[1.0, -1.0, 0.0] + rest, [0.0, 0.0, third] + rest])
   var judgments = judge.random_triplets(truth, records, 400, edit rng)
-  for edit judgment in judgments[..slip_count] { judgment = simulated.reversed(judgment) }
+  for edit judgment in judgments[..slip_count] { judgment = judge.reversed(judgment) }
   expect similar.learn(records, judgments).features[..3].all(each => each.feature < 3)
 }
 
 test "of two near-copies, the one that the judge goes by comes first, given enough judgments" {
   used = each(2, 3)
-  var rng = random.new(each(0..3)), records = judge.normal_records(100, 2, edit rng)
+  var rng = random.new(each(0..3)), records = draw.normal_records(100, 2, edit rng)
   for edit record in records { record.append(repeated(:one_pair, 0.05, edit rng)) }
   truth = Distance.projected(4, [[1.0, -1.0, F64(Int(used == 2)), F64(Int(used == 3))]])
   last = similar.learn(records, judge.random_triplets(truth, records, 2000, edit rng)).features[3]

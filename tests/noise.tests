@@ -2,7 +2,8 @@
 
 import similar { Distance, Judgment, Report }
 
-import ../training/simulated
+import ../bench/draw
+import ../bench/judge
 import ./readme
 
 const noisy = 0.30000000000000004
@@ -34,7 +35,7 @@ test "a feature that's 0.3 or 0.1 + 0.2 doesn't matter" {
 
 test "a total of proportions doesn't matter" {
   seed = each(0..5)
-  records = simulated.records(60, 4, seed).map(amounts => {
+  records = draw.uniform_records(60, 4, seed).map(amounts => {
     whole = amounts[0] + amounts[1] + amounts[2] + amounts[3]
     parts = amounts.map(amount => amount / whole)
     parts + [parts[0] + parts[1] + parts[2] + parts[3]]
@@ -42,8 +43,8 @@ test "a total of proportions doesn't matter" {
 
   expect records.any(record => record[4] != 1.0)
   truth = Distance.weighted([3.0, 1.0, 0.0, 0.0, 0.0])
-  var judgments = simulated.judgments(truth, records, 300, seed)
-  for edit judgment in judgments[..30] { judgment = simulated.reversed(judgment) }
+  var judgments = judge.seeded_triplets(truth, records, 300, seed)
+  for edit judgment in judgments[..30] { judgment = judge.reversed(judgment) }
 
   for metric in learned(similar.learn(records, judgments)) {
     for record in records {

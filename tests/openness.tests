@@ -3,7 +3,8 @@
 import random
 import similar { Distance, Judgment, Pair, Question }
 
-import ../training/simulated
+import ../bench/draw
+import ../bench/judge
 import ./tangled { Position, Steps }
 
 fn first_copy(records: [List<F64>], record: Int) -> Int {
@@ -88,10 +89,10 @@ test "it agrees on records that are nearly equal" (steps: Steps, rungs: [(Rung, 
 }
 
 test "it agrees on thousands of questions, from mostly open to mostly settled" {
-  records = simulated.records(20, 3, 0)
+  records = draw.uniform_records(20, 3, 0)
   (judged_count, slip_rate) = (each(100, 400, 1000), each(0.0, 0.05))
   var rng = random.new(0)
-  judgments = simulated.judgments(Distance.plain(3), records, judged_count, 0)
-    .map(each => if rng.chance(slip_rate) { simulated.reversed(each) } else { each })
+  judgments = judge.seeded_triplets(Distance.plain(3), records, judged_count, 0)
+    .map(each => if rng.chance(slip_rate) { judge.reversed(each) } else { each })
   expect agrees(records, judgments, 10_000, [])
 }

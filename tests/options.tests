@@ -1,12 +1,13 @@
 import similar { Distance, Judgment, Options, Report }
 
-import ../training/simulated
+import ../bench/draw
+import ../bench/judge
 
 // Learns from a judge whom both the weights and the projection can follow exactly.
 fn learned(options: Options) -> Report {
-  records = simulated.records(30, 6, 0)
+  records = draw.uniform_records(30, 6, 0)
   truth = Distance.weighted([3.0, 1.0, 0.0, 0.0, 0.0, 0.0])
-  similar.learn(records, simulated.judgments(truth, records, 60, 0), options)
+  similar.learn(records, judge.seeded_triplets(truth, records, 60, 0), options)
 }
 
 test "the defaults are the ones in README.md" {
@@ -66,7 +67,7 @@ test "a small margin isn't treated as a large one" {
 
 test "held_back_percent is the share that's held back" {
   held_back_percent = each(1, 10, 25, 60, 99)
-  records = simulated.records(102, 2, 0)
+  records = draw.uniform_records(102, 2, 0)
   judgments = List.filled_by(100, i => Judgment.triplet(i, i + 1, i + 2))
   report = similar.learn(records, judgments, Options { held_back_percent, max_steps: 1 })
   expect report.held_back.size == held_back_percent
@@ -78,7 +79,7 @@ test "the seed decides what's held back" {
 
 test "the seed decides where the projection starts" {
   // A lone judgment is never held back, so both seeds train on the same one.
-  records = simulated.records(3, 4, 0)
+  records = draw.uniform_records(3, 4, 0)
   first = similar.learn(records, [Judgment.triplet(0, 1, 2)], Options { seed: 0 })
   second = similar.learn(records, [Judgment.triplet(0, 1, 2)], Options { seed: 1 })
   expect first.candidates[1] == second.candidates[1]

@@ -1,7 +1,8 @@
 import json
 import similar { Judgment, Options, Problem, Question }
 
-import ../training/simulated
+import ../bench/draw
+import ../bench/judge
 import ./readme
 import ./tangled { Steps }
 
@@ -113,8 +114,8 @@ test "a missing record in a question is refused next, and a negative count last"
 }
 
 test "the same input gives the same list, and another seed gives another" {
-  records = simulated.records(40, 3, 0)
-  judgments = simulated.judgments(similar.Distance.plain(3), records, each(0, 20), 0)
+  records = draw.uniform_records(40, 3, 0)
+  judgments = judge.seeded_triplets(similar.Distance.plain(3), records, each(0, 20), 0)
   given = similar.suggest(records, judgments, 10)
   expect given.size == 10 and given == similar.suggest(records, judgments, 10)
   expect given != similar.suggest(records, judgments, 10, options: Options { seed: 1 })
@@ -124,7 +125,7 @@ test "it asks about a record that no judgment names, if that would teach the mos
   // Only the last record differs in the second feature, so nothing says whether that matters.
   records: List<List<F64>> =
     List.filled_by(30, i => List.filled_by(2, feature => if feature == 0 { F64(i) } else { 0.0 }))
-  judgments = simulated.judgments(similar.Distance.plain(2), records, 40, 0)
+  judgments = judge.seeded_triplets(similar.Distance.plain(2), records, 40, 0)
   given = similar.suggest(records + [[15.5, 100.0]], judgments, 5)
   expect given.size == 5 and given.all(each => each.second == 30)
 }
@@ -145,8 +146,8 @@ test "records are never refused for having small numbers" (
 }
 
 test "training's options affect the choice, and nothing is held back from it" {
-  records = simulated.records(20, 3, 0)
-  judgments = simulated.judgments(similar.Distance.plain(3), records, 30, 0)
+  records = draw.uniform_records(20, 3, 0)
+  judgments = judge.seeded_triplets(similar.Distance.plain(3), records, 30, 0)
   given = similar.suggest(records, judgments, 10)
   options = each(Options { margin: 2.0 }, Options { max_axes: 1 }, Options { max_steps: 1 })
   expect similar.suggest(records, judgments, 10, [], options) != given

@@ -2,11 +2,12 @@
 
 import similar { Judgment, Pair }
 
-import ../training/simulated
+import ../bench/draw
+import ../bench/judge
 
 // The last record is a copy of the first.
 pub fn records() -> List<List<F64>> {
-  distinct = simulated.records(7, 3, 0)
+  distinct = draw.uniform_records(7, 3, 0)
   distinct + [distinct[0]]
 }
 
@@ -29,7 +30,7 @@ pub fn judgments(steps: [Step]) -> List<Judgment> {
     match step {
       :fresh(a, b, c, d) => made.push(Judgment { closer: (a, b), farther: (c, d) })
       :repeat(pick) => made.push(rewritten(made[Int(pick) % made.size]))
-      :opposite(pick) => made.push(simulated.reversed(rewritten(made[Int(pick) % made.size])))
+      :opposite(pick) => made.push(judge.reversed(rewritten(made[Int(pick) % made.size])))
       :chain(pairs) => for (a, b) in pairs { go_on(edit made, (a, b)) }
       :link(pick) => go_on(edit made, made[Int(pick) % made.size].closer)
     }

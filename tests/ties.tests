@@ -3,6 +3,7 @@
 import random
 import similar { Distance }
 
+import ../bench/draw
 import ../bench/judge
 
 test "a judge who goes by a yes-or-no feature can answer most questions, and is learned" {
@@ -21,7 +22,7 @@ test "no more questions are ties than among random ones, if the judge goes by ca
   levels = each([2, 1], [3, 1], [5, 1], [2, 2])
   truth =
     each(Distance.weighted([1.0, 3.0, 0.0, 0.0]), Distance.projected(4, [[1.0, -1.0, 0.0, 0.0]]))
-  var rng = random.new(0), records = judge.normal_records(20, 4, edit rng)
+  var rng = random.new(0), records = draw.normal_records(20, 4, edit rng)
   for edit record in records {
     for i, count in levels { record[i] = F64(rng.below(count)) }
   }

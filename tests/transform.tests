@@ -1,6 +1,7 @@
 import similar { Distance }
 
-import ../training/simulated
+import ../bench/draw
+import ../bench/judge
 
 // What a nearest-neighbor index would measure between two records' points.
 fn indexed(metric: Distance, a: [F64], b: [F64]) -> F64 {
@@ -26,9 +27,12 @@ test "where nothing rounds, points are exactly as far apart as their records" (
 
 test "each candidate's points are as far apart as their records, but for rounding" {
   offset = each(0.0, -1e6)
-  records = simulated.records(30, 4, 0).map(record => record.map(x => x + offset))
+  records = draw.uniform_records(30, 4, 0).map(record => record.map(x => x + offset))
   truth = Distance.projected(4, [[1.0, -1.0, 0.5, 0.0], [0.0, 0.0, 1.0, 2.0]])
-  for candidate in similar.learn(records, simulated.judgments(truth, records, 150, 0)).candidates {
+  for candidate in similar.learn(
+    records,
+    judge.seeded_triplets(truth, records, 150, 0),
+  ).candidates {
     metric = candidate.distance
     for a in records {
       // Rounding goes by how far the points are from the origin, and not from each other.

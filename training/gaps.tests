@@ -1,4 +1,4 @@
-import ./simulated
+import ../bench/draw
 
 // Each gap, with its last coefficient of any size made 1, if these are the differences.
 fn gaps_of(rows: [List<F64>]) -> List<Text> {
@@ -10,7 +10,7 @@ fn gaps_of(rows: [List<F64>]) -> List<Text> {
 }
 
 fn independent(width: Size) -> List<List<F64>> {
-  simulated.records(200, width, 0).map(row => row.map(x => x - 0.5))
+  draw.uniform_records(200, width, 0).map(row => row.map(x => x - 0.5))
 }
 
 test "unrelated features, constant ones and exact copies have no gap" {

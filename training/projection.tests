@@ -1,6 +1,8 @@
 import math
 
-import ./simulated
+import ../bench/draw
+import ../bench/judge
+import ./gradient
 
 // No weights can express this, since it mixes the features.
 fn truth() -> Distance {
@@ -8,12 +10,12 @@ fn truth() -> Distance {
 }
 
 test "the value is the loss, and the gradient is its own, for any number of axes" {
-  records = simulated.records(20, 5, 0)
-  items = Examples.of(records, 5, simulated.judgments(truth(), records, 30, 0)).items
+  records = draw.uniform_records(20, 5, 0)
+  items = Examples.of(records, 5, judge.seeded_triplets(truth(), records, 30, 0)).items
   stage = loss.stages(0.2)[each(0..3)]
-  axes = simulated.records(each(1, 2, 4, 5, 9), 5, 1)
+  axes = draw.uniform_records(each(1, 2, 4, 5, 9), 5, 1)
   matrix = axes.flat_map(axis => axis)
-  expect simulated.is_gradient_right(matrix, point => slope(point, axes.size, items, stage))
+  expect gradient.is_right(matrix, point => slope(point, axes.size, items, stage))
 
   (metric, origin) = (Distance.projected(5, axes), [0.0; 5])
   costs = items.map(
@@ -28,23 +30,23 @@ test "the value is the loss, and the gradient is its own, for any number of axes
 }
 
 test "the gradient is right when there are gaps too" {
-  records = simulated.records(20, 5, 0)
-  examples = Examples.of(records, 5, simulated.judgments(truth(), records, 30, 0)).items
+  records = draw.uniform_records(20, 5, 0)
+  examples = Examples.of(records, 5, judge.seeded_triplets(truth(), records, 30, 0)).items
   stages = loss.stages(0.2)
   task = Task { examples, width: 5, axis_count: 2, stages, max_steps: 1, seed: 0 }
   layout = Layout(5, 2, [[-2.0, 2.0, 0.0, 0.0, 0.0], [0.0, 3.0, -1.0, -2.0, 0.0]])
-  point = simulated.records(1, 14, 1)[0]
-  expect simulated.is_gradient_right(point, at => task.slope(layout, at, stages[0]))
+  point = draw.uniform_records(1, 14, 1)[0]
+  expect gradient.is_right(point, at => task.slope(layout, at, stages[0]))
 }
 
 test "it recovers a judge's projection, though one answer in twenty is reversed" {
   seed = each(0..3)
   max_axes = each(2, 4, 99)
-  records = simulated.records(60, 5, seed)
-  var judgments = simulated.judgments(truth(), records, 500, seed)
-  for edit judgment in judgments[..25] { judgment = simulated.reversed(judgment) }
+  records = draw.uniform_records(60, 5, seed)
+  var judgments = judge.seeded_triplets(truth(), records, 500, seed)
+  for edit judgment in judgments[..25] { judgment = judge.reversed(judgment) }
 
   learned = fit(Examples.of(records, 5, judgments), loss.stages(0.2), 100, max_axes, seed).distance
   expect learned.model is :projection(axes) and axes.size == min(max_axes, 5)
-  expect simulated.agreement(learned, truth()) >= 94
+  expect judge.agreement_on_new_records(learned, truth()) >= 0.94
 }
