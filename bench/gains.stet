@@ -4,7 +4,7 @@
 import math
 import parallel
 
-import ./study { Judge, Source }
+import ./study { Profile, Source }
 
 // The owner's limits on each error are for the mean of this many studies.
 pub const full_count = 200
@@ -12,11 +12,11 @@ pub const full_count = 200
 pub fn check(study_count: Size) -> Bool {
   var has_failed = false
   for (judge, random_limit, suggested_limit) in [
-    (Judge { goes_by: :weights, flaw: :reversing }, 1.1 * 4.9, 1.1 * 2.1),
-    (Judge { goes_by: :weights, flaw: :unsure }, 1.1 * 6.1, 1.1 * 2.8),
-    (Judge { goes_by: :projection, flaw: :reversing }, 1.1 * 23.1, 1.1 * 16.6),
-    (Judge { goes_by: :projection, flaw: :unsure }, 1.1 * 17.5, 1.1 * 9.8),
-    (Judge { goes_by: :plain, flaw: :reversing }, 2.0, 2.0),
+    (Profile { goes_by: :weights, flaw: :reversing }, 1.1 * 4.9, 1.1 * 2.1),
+    (Profile { goes_by: :weights, flaw: :unsure }, 1.1 * 6.1, 1.1 * 2.8),
+    (Profile { goes_by: :projection, flaw: :reversing }, 1.1 * 23.1, 1.1 * 16.6),
+    (Profile { goes_by: :projection, flaw: :unsure }, 1.1 * 17.5, 1.1 * 9.8),
+    (Profile { goes_by: :plain, flaw: :reversing }, 2.0, 2.0),
   ] {
     (suggested, at_random) =
       (mean_error(judge, :suggested, study_count), mean_error(judge, :at_random, study_count))
@@ -38,7 +38,7 @@ pub fn check(study_count: Size) -> Bool {
   not has_failed
 }
 
-fn mean_error(judge: Judge, source: Source, study_count: Size) -> F64 {
+fn mean_error(judge: Profile, source: Source, study_count: Size) -> F64 {
   seeds = List.filled_by(study_count, seed => Int(seed))
   math.sum(parallel.map(seeds, seed => study.error(judge, source, seed))) / F64(study_count)
 }

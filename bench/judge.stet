@@ -1,5 +1,5 @@
 // The simulated judge, who goes by the distance `truth`, and the ways to collect its judgments.
-// Every test, study and timing uses this one. It never slips, so they reverse its answers for that.
+// Every test, study and timing uses this one. It makes no mistakes, unless a function says so.
 
 import random { Rng }
 import similar { Distance, Judgment, Pair, Question }
@@ -8,14 +8,36 @@ import ./draw
 
 // The judge's answer, or none if it's a tie.
 pub fn answer(truth: Distance, records: [List<F64>], question: Question) -> Judgment? {
-  first = apart(truth, records, (question.anchor, question.first))
-  second = apart(truth, records, (question.anchor, question.second))
+  (first, second) = to_choices(truth, records, question)
   if first == second { return none }
   question.answer(if first < second { :first } else { :second })
 }
 
+// The answer of a judge who has to give one, and takes the second choice in a tie.
+pub fn forced_answer(truth: Distance, records: [List<F64>], question: Question) -> Judgment {
+  answer(truth, records, question) else question.answer(:second)
+}
+
+// The answer of a judge who misjudges each distance by about this share of it.
+pub fn unsure_answer(
+  truth: Distance,
+  records: [List<F64>],
+  question: Question,
+  doubt: F64,
+  edit rng: Rng,
+) -> Judgment {
+  (first, second) = to_choices(truth, records, question)
+  seems_first = first * (doubt * rng.normal()).exp() < second * (doubt * rng.normal()).exp()
+  question.answer(if seems_first { :first } else { :second })
+}
+
 pub fn reversed(judgment: Judgment) -> Judgment {
   Judgment { closer: judgment.farther, farther: judgment.closer }
+}
+
+// Reverses an answer with this chance.
+pub fn slipping(judgment: Judgment, chance: F64, edit rng: Rng) -> Judgment {
+  if rng.chance(chance) { reversed(judgment) } else { judgment }
 }
 
 // Random triplets of three different records, each of which the judge agrees with. Some tests'
@@ -82,19 +104,8 @@ pub fn interview(truth: Distance, records: [List<F64>]) -> Interview {
 }
 
 // In order of anchor, lower choice and higher choice, without the ties.
-pub fn every_question(truth: Distance, records: [List<F64>]) -> List<Judgment> {
-  var questions = List<Question>()
-  for anchor in 0..records.size {
-    for first in 0..records.size {
-      for second in first + 1..records.size {
-        if anchor != first and anchor != second {
-          questions.push(Question { anchor, first, second })
-        }
-      }
-    }
-  }
-
-  questions.filter_map(question => answer(truth, records, question))
+pub fn every_answer(truth: Distance, records: [List<F64>]) -> List<Judgment> {
+  draw.every_question(records.size).filter_map(question => answer(truth, records, question))
 }
 
 // The judge ranks the other records by how like the anchor they are.
@@ -104,9 +115,7 @@ pub fn ranking(truth: Distance, records: [List<F64>], anchor: Int) -> List<Judgm
 }
 
 pub fn all_pairs_in_order(truth: Distance, records: [List<F64>]) -> List<Judgment> {
-  size = records.size
-  pairs = List.filled_by(size * size, i => (Int(i / size), Int(i % size)))
-  in_order(truth, records, pairs.filter(((a, b)) => a < b))
+  in_order(truth, records, draw.every_pair(records.size))
 }
 
 // Sorts the pairs, and makes a judgment of each two neighbors unless they tie.
@@ -122,6 +131,14 @@ pub fn holds(metric: Distance, records: [List<F64>], judgment: Judgment) -> Bool
   apart(metric, records, judgment.closer) < apart(metric, records, judgment.farther)
 }
 
-fn apart(truth: Distance, records: [List<F64>], pair: Pair) -> F64 {
+// How far a question's first and second choices are from its anchor.
+fn to_choices(metric: Distance, records: [List<F64>], question: Question) -> (F64, F64) {
+  (
+    apart(metric, records, (question.anchor, question.first)),
+    apart(metric, records, (question.anchor, question.second)),
+  )
+}
+
+pub fn apart(truth: Distance, records: [List<F64>], pair: Pair) -> F64 {
   truth.between(records[pair.0], records[pair.1])
 }

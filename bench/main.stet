@@ -4,6 +4,9 @@
 import random
 import similar { Distance, Judgment }
 
+import ./draw
+import ./judge
+
 fn main() -> u8 {
   sizes = Env.args().map(arg => arg.to_int())
   if sizes is [some(judgment_count), some(feature_count)]
@@ -19,16 +22,11 @@ fn main() -> u8 {
 
 fn time_learning(judgment_count: Size, feature_count: Size) {
   var rng = random.new(1), judgments = List<Judgment>()
-  rows =
-    List.filled_by(judgment_count / 5 + 2, _ => List.filled_by(feature_count, _ => rng.normal()))
-  truth = Distance.projected(feature_count, copy rows[..2])
-  records = rows[2..]
+  truth = Distance.projected(feature_count, draw.normal_records(2, feature_count, edit rng))
+  records = draw.normal_records(judgment_count / 5, feature_count, edit rng)
   for _ in 0..judgment_count {
-    (anchor, a, b) = (rng.below(records.size), rng.below(records.size), rng.below(records.size))
-    is_closer =
-      truth.between(records[anchor], records[a]) < truth.between(records[anchor], records[b])
-    (closer, farther) = if is_closer != rng.chance(0.1) { (a, b) } else { (b, a) }
-    judgments.push(Judgment.triplet(anchor, closer, farther))
+    answer = judge.forced_answer(truth, records, draw.any_question(records.size, edit rng))
+    judgments.push(judge.slipping(answer, 0.1, edit rng))
   }
 
   start = Clock.monotonic()

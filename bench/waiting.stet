@@ -4,13 +4,18 @@ import graph
 import random { Rng }
 import similar { Distance, Judgment, Pair, Question }
 
+import ./draw
+import ./judge
+
 const feature_count = 50
 const record_count = 10_000
 const judgment_count = 100_000
 
+const truth = Distance.plain(feature_count)
+
 pub fn check_usual_cases() -> Bool {
   var rng = random.new(1)
-  spread = normal_records(record_count, edit rng)
+  spread = draw.normal_records(record_count, feature_count, edit rng)
   results = [
     keeps_up("unequal records", spread, random_judgments(spread, edit rng), 100),
     finds_the_last_question(spread[..60]),
@@ -22,7 +27,7 @@ pub fn check_usual_cases() -> Bool {
 // Noise or chains leave few questions open, or none, among all 10,000 records.
 pub fn check_hard_cases() -> Bool {
   var rng = random.new(1)
-  spread = normal_records(record_count, edit rng)
+  spread = draw.normal_records(record_count, feature_count, edit rng)
   two_clusters = noisy_copies(spread[..2], edit rng)
   with_outlier = two_clusters[1..] + [spread[2]]
 
@@ -30,7 +35,7 @@ pub fn check_hard_cases() -> Bool {
   // feature, which makes learning as quick as it gets.
   in_line = spread[..447].map(record => [record[0]] + List.filled(feature_count - 1, 0.0))
   copies = List.filled_by(record_count, i => in_line[i % in_line.size])
-  chain = one_chain(in_line)
+  chain = judge.all_pairs_in_order(truth, in_line)
   ring = chain + [Judgment { closer: chain[chain.size - 1].farther, farther: chain[0].closer }]
 
   results = [
@@ -57,23 +62,19 @@ fn keeps_up(name: Str, records: [List<F64>], judgments: [Judgment], expected: In
 
 fn finds_the_last_question(records: [List<F64>]) -> Bool {
   size = records.size
-  var questions = List<Question>()
+  questions = draw.every_question(size)
   for anchor in 0..size {
-    for (first, second) in all_pairs(size) {
-      if anchor != first and anchor != second { questions.push(Question { anchor, first, second }) }
-    }
-  }
-
-  for anchor in 0..size {
-    nearest = List.filled_by(size, i => Int(i)).sorted_by(i => apart(records, (anchor, i)))
+    nearest =
+      List.filled_by(size, i => Int(i)).sorted_by(i => judge.apart(truth, records, (anchor, i)))
     last = Question {
       anchor,
       first: min(nearest[1], nearest[2]),
       second: max(nearest[1], nearest[2]),
     }
 
-    judgments = questions.filter(each => each != last).map(each => answer(records, each))
-    if follows(answer(records, last), judgments, size) { continue }
+    judgments =
+      questions.filter(each => each != last).map(each => judge.forced_answer(truth, records, each))
+    if follows(judge.forced_answer(truth, records, last), judgments, size) { continue }
 
     start = Clock.monotonic()
     given = similar.suggest(records, judgments, 100)
@@ -98,10 +99,6 @@ fn verdict(has_passed: Bool, text: Str) -> Bool {
   has_passed
 }
 
-fn normal_records(count: Size, edit rng: Rng) -> List<List<F64>> {
-  List.filled_by(count, _ => List.filled_by(feature_count, _ => rng.normal()))
-}
-
 fn noisy_copies(originals: [List<F64>], edit rng: Rng) -> List<List<F64>> {
   List.filled_by(
     record_count,
@@ -110,31 +107,8 @@ fn noisy_copies(originals: [List<F64>], edit rng: Rng) -> List<List<F64>> {
 }
 
 fn random_judgments(records: [List<F64>], edit rng: Rng) -> List<Judgment> {
-  List.filled_by(judgment_count, _ => {
-    (anchor, first, second) =
-      (rng.below(record_count), rng.below(record_count), rng.below(record_count))
-    answer(records, Question { anchor, first, second })
-  })
-}
-
-fn one_chain(records: [List<F64>]) -> List<Judgment> {
-  pairs = all_pairs(records.size).sorted_by(pair => apart(records, pair))
-  List.filled_by(pairs.size - 1, i => Judgment { closer: pairs[i], farther: pairs[i + 1] })
-}
-
-fn all_pairs(size: Size) -> List<Pair> {
-  List.filled_by(size * size, i => (Int(i / size), Int(i % size))).filter(((a, b)) => a < b)
-}
-
-fn answer(records: [List<F64>], question: Question) -> Judgment {
-  first = question.answer(:first)
-  if apart(records, first.closer) < apart(records, first.farther) {
-    first
-  } else {
-    question.answer(:second)
-  }
-}
-
-fn apart(records: [List<F64>], pair: Pair) -> F64 {
-  Distance.plain(feature_count).between(records[pair.0], records[pair.1])
+  List.filled_by(
+    judgment_count,
+    _ => judge.forced_answer(truth, records, draw.any_question(record_count, edit rng)),
+  )
 }

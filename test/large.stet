@@ -4,30 +4,28 @@
 import random
 import similar { Distance, Judgment }
 
+import ../bench/draw
+import ../bench/judge
+
 const feature_count = 50
 const record_count = 20_000
 const judged_count = 90_000
 const ring_size = 10_000
 
 fn main() -> u8 {
-  var rng = random.new(1), judgments = List<Judgment>()
-  rows = List.filled_by(record_count + 2, _ => List.filled_by(feature_count, _ => rng.normal()))
-  truth = Distance.projected(feature_count, copy rows[..2])
-  records = rows[2..]
+  var rng = random.new(1)
+  truth = Distance.projected(feature_count, draw.normal_records(2, feature_count, edit rng))
+  records = draw.normal_records(record_count, feature_count, edit rng)
 
-  // The judge never names record 0, so none of these has a pair in common with the ring.
-  while judgments.size < judged_count {
-    (anchor, a, b) = (rng.below(record_count), rng.below(record_count), rng.below(record_count))
-    judgment = Judgment.triplet(anchor, a, b)
-    if min(anchor, min(a, b)) > 0 and holds(truth, records, judgment) { judgments.push(judgment) }
-  }
-
+  // The judge never sees the ring's anchor, so no answer has a pair in common with the ring.
+  anchor = record_count - 1
+  var judgments = judge.random_triplets(truth, records[..anchor], judged_count, edit rng)
   for i in 0..ring_size {
-    judgments.push(Judgment.triplet(0, 1 + i, 1 + (i + 1) % ring_size))
+    judgments.push(Judgment.triplet(anchor, i, (i + 1) % ring_size))
   }
 
   report = similar.learn(records, judgments)
-  holding = judgments.map(judgment => holds(report.distance, records, judgment))
+  holding = judgments.map(judgment => judge.holds(report.distance, records, judgment))
   blamed = report.unreconciled.filter(finding => finding.reason == :contradictory)
   checks = [
     ("the projection wins", report.distance.kind() == :projection),
@@ -49,9 +47,4 @@ fn main() -> u8 {
   }
 
   if checks.all(check => check.1) { 0 } else { 1 }
-}
-
-fn holds(metric: Distance, records: [List<F64>], judgment: Judgment) -> Bool {
-  metric.between(records[judgment.closer.0], records[judgment.closer.1])
-    < metric.between(records[judgment.farther.0], records[judgment.farther.1])
 }

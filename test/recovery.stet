@@ -47,12 +47,7 @@ fn duration(slip_chance: F64, seed: Int) -> F64 {
 
   truth = Distance.projected(3, [[-1.0, 1.0, 0.0]])
   var judgments = judge.random_triplets(truth, events[..80], 500, edit rng)
-  for edit each in judgments {
-    if rng.chance(slip_chance) {
-      each = Judgment { closer: each.farther, farther: each.closer }
-    }
-  }
-
+  for edit each in judgments { each = judge.slipping(each, slip_chance, edit rng) }
   judge.agreement(similar.learn(events[..80], judgments).distance, truth, events[80..], edit rng)
 }
 

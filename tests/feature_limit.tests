@@ -39,26 +39,6 @@ fn is_same(a: Report, b: Report) -> Bool {
     and a.unreconciled == b.unreconciled
 }
 
-// The answer to each question that isn't a tie. The judge is given the difference between two
-// records, and says how far apart they are, in whole numbers so that nothing is rounded.
-fn every_question(records: [List<F64>], judge: fn([Int]) -> Int) -> List<Judgment> {
-  var judgments = List<Judgment>()
-  for anchor, from in records {
-    apart = records.map(to => judge(List.filled_by(to.size, i => whole(to[i] - from[i]))))
-    for low in 0..records.size {
-      for high in low + 1..records.size {
-        if anchor == low or anchor == high { continue }
-        if apart[low] < apart[high] { judgments.push(Judgment.triplet(anchor, low, high)) }
-        if apart[high] < apart[low] { judgments.push(Judgment.triplet(anchor, high, low)) }
-      }
-    }
-  }
-
-  judgments
-}
-
-fn whole(x: F64) -> Int { x.to_int() else panic("the records hold whole numbers") }
-
 test "README.md's example only needs the sweetness" {
   report = limited(readme.records, readme.judgments, 1)
   expect report.distance.kind() == :weights and "{report.score}" == "5 of 5"
@@ -89,12 +69,10 @@ const unevenly_scaled: List<List<F64>> = List.filled_by(12, i => [
   F64(100 * (3 * i % 7)),
 ])
 
-// The judge's weights are 1, 0.003, 2 and 0.
+// The judge's weights are 1, 0.003, 2 and 0, scaled to whole numbers so that no tie is rounded
+// away.
 fn weighted_judgments() -> List<Judgment> {
-  every_question(
-    unevenly_scaled,
-    d => (1000 * d[0]).pow(2) + (3 * d[1]).pow(2) + (2000 * d[2]).pow(2),
-  )
+  judge.every_answer(Distance.weighted([1000.0, 3.0, 2000.0, 0.0]), unevenly_scaled)
 }
 
 test "the weights with the largest shares are kept, and aren't trained again" {
@@ -112,7 +90,8 @@ test "the weights with the largest shares are kept, and aren't trained again" {
 test "a projection drops a feature from every axis, and saves and loads as usual" {
   records: List<List<F64>> =
     List.filled_by(12, i => [F64(i * i % 13), F64(100 * (3 * i % 7)), F64(7 * i % 11 + i * i % 13)])
-  report = limited(records, every_question(records, d => (d[2] - d[0]).abs()), 2)
+  truth = Distance.projected(3, [[-1.0, 0.0, 1.0]])
+  report = limited(records, judge.every_answer(truth, records), 2)
   expect report.distance.kind() == :projection and "{report.score}" == "620 of 620"
   expect coefficients(report.distance, 1) == [0.0, 0.0, 0.0]
 
@@ -124,7 +103,7 @@ test "a projection drops a feature from every axis, and saves and loads as usual
 test "of two features that tie, the one at the lower position is kept" {
   records: List<List<F64>> =
     List.filled_by(8, i => [F64(100 * (3 * i % 7)), F64(1 << i), F64(1 << i)])
-  judgments = every_question(records, d => d[1].abs())
+  judgments = judge.every_answer(Distance.weighted([0.0, 1.0, 0.0]), records)
   unlimited = similar.learn(records, judgments).candidates[1].distance
   expect coefficients(unlimited, 1) == coefficients(unlimited, 2)
 

@@ -16,8 +16,7 @@ test "a judge who goes only by color doesn't get a distance that goes by price" 
 // The answers of a judge who passes on a triplet unless one pair is over four times as far apart.
 fn clear_judgments(truth: Distance, records: [List<F64>], seed: Int) -> List<Judgment> {
   judge.seeded_triplets(truth, records, 1500, seed).filter(each => {
-    4.0 * truth.between(records[each.closer.0], records[each.closer.1])
-      < truth.between(records[each.farther.0], records[each.farther.1])
+    4.0 * judge.apart(truth, records, each.closer) < judge.apart(truth, records, each.farther)
   })
 }
 

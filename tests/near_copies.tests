@@ -20,7 +20,7 @@ test "a height in centimeters and in rounded inches has almost no share" {
     [12.0, 1.0, 188.0, 74.0],
     [3.0, 8.0, 162.0, 63.8],
   ]
-  judgments = judge.every_question(Distance.projected(4, [[1.0, -1.0, 0.0, 0.0]]), records)
+  judgments = judge.every_answer(Distance.projected(4, [[1.0, -1.0, 0.0, 0.0]]), records)
   options = Options { seed: each(0..10), max_features: each(Int.max_value(), 2) }
   report = similar.learn(records, judgments, options)
   expect math.sum_of(report.features.filter(each => each.feature >= 2), each => each.share) < 0.05

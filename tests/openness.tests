@@ -93,6 +93,6 @@ test "it agrees on thousands of questions, from mostly open to mostly settled" {
   (judged_count, slip_rate) = (each(100, 400, 1000), each(0.0, 0.05))
   var rng = random.new(0)
   judgments = judge.seeded_triplets(Distance.plain(3), records, judged_count, 0)
-    .map(each => if rng.chance(slip_rate) { judge.reversed(each) } else { each })
+    .map(each => judge.slipping(each, slip_rate, edit rng))
   expect agrees(records, judgments, 10_000, [])
 }
