@@ -6,6 +6,7 @@ import similar { Distance, Judgment, Pair, Question }
 
 import ./draw
 import ./judge
+import ./verdict
 
 const feature_count = 50
 const record_count = 10_000
@@ -13,19 +14,17 @@ const judgment_count = 100_000
 
 const truth = Distance.plain(feature_count)
 
-pub fn check_usual_cases() -> Bool {
+pub fn check_usual_cases() -> List<Bool> {
   var rng = random.new(1)
   spread = draw.normal_records(record_count, feature_count, edit rng)
-  results = [
+  [
     keeps_up("unequal records", spread, random_judgments(spread, edit rng), 100),
     finds_the_last_question(spread[..60]),
   ]
-
-  results.all(has_passed => has_passed)
 }
 
 // Noise or chains leave few questions open, or none, among all 10,000 records.
-pub fn check_hard_cases() -> Bool {
+pub fn check_hard_cases() -> List<Bool> {
   var rng = random.new(1)
   spread = draw.normal_records(record_count, feature_count, edit rng)
   two_clusters = noisy_copies(spread[..2], edit rng)
@@ -38,14 +37,12 @@ pub fn check_hard_cases() -> Bool {
   chain = judge.all_pairs_in_order(truth, in_line)
   ring = chain + [Judgment { closer: chain[chain.size - 1].farther, farther: chain[0].closer }]
 
-  results = [
+  [
     keeps_up("noisy copies of two", two_clusters, random_judgments(two_clusters, edit rng), 0),
     keeps_up("those and an outlier", with_outlier, random_judgments(with_outlier, edit rng), 100),
     keeps_up("every pair in a chain", copies, chain, 0),
     keeps_up("every pair in a ring", copies, ring, 0),
   ]
-
-  results.all(has_passed => has_passed)
 }
 
 fn keeps_up(name: Str, records: [List<F64>], judgments: [Judgment], expected: Int) -> Bool {
@@ -54,7 +51,7 @@ fn keeps_up(name: Str, records: [List<F64>], judgments: [Judgment], expected: In
   middle = Clock.monotonic()
   given = similar.suggest(records, judgments, 100)
   (learning, asking) = (middle - start, Clock.monotonic() - middle)
-  verdict(
+  verdict.check(
     given.size == expected and asking <= learning * 10,
     "{name}: {given.size} questions in {asking}, and learned {report.score} in {learning}",
   )
@@ -79,10 +76,10 @@ fn finds_the_last_question(records: [List<F64>]) -> Bool {
     start = Clock.monotonic()
     given = similar.suggest(records, judgments, 100)
     asking = Clock.monotonic() - start
-    return verdict(given == [last] and asking <= 10s, "the last question, in {asking}")
+    return verdict.check(given == [last] and asking <= 10s, "the last question, in {asking}")
   }
 
-  verdict(false, "chains settle every anchor's nearest two")
+  verdict.check(false, "chains settle every anchor's nearest two")
 }
 
 fn follows(conclusion: Judgment, judgments: [Judgment], size: Size) -> Bool {
@@ -93,11 +90,6 @@ fn follows(conclusion: Judgment, judgments: [Judgment], size: Size) -> Bool {
 }
 
 fn node(pair: Pair, size: Size) -> Int { size * min(pair.0, pair.1) + max(pair.0, pair.1) }
-
-fn verdict(has_passed: Bool, text: Str) -> Bool {
-  Console.print("{if has_passed { "ok" } else { "FAILED" }}: {text}")
-  has_passed
-}
 
 fn noisy_copies(originals: [List<F64>], edit rng: Rng) -> List<List<F64>> {
   List.filled_by(

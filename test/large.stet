@@ -6,6 +6,7 @@ import similar { Distance, Judgment }
 
 import ../bench/draw
 import ../bench/judge
+import ../bench/verdict
 
 const feature_count = 50
 const record_count = 20_000
@@ -27,24 +28,19 @@ fn main() -> u8 {
   report = similar.learn(records, judgments)
   holding = judgments.map(judgment => judge.holds(report.distance, records, judgment))
   blamed = report.unreconciled.filter(finding => finding.reason == :contradictory)
-  checks = [
-    ("the projection wins", report.distance.kind() == :projection),
-    (
-      "it follows the judge",
-      holding[..judged_count].count(is_true => is_true) >= judged_count * 98 / 100,
+  followed = holding[..judged_count].count(is_true => is_true)
+  verdict.exit_code([
+    verdict.check(report.distance.kind() == :projection, "the projection wins"),
+    verdict.check(followed >= judged_count * 98 / 100, "it follows the judge"),
+    verdict.check(
+      report.score.satisfied == holding.count(is_true => is_true),
+      "the score is exact",
     ),
-    ("the score is exact", report.score.satisfied == holding.count(is_true => is_true)),
-    ("a quarter is held back", 24_900 <= report.held_back.size <= 25_100),
-    (
-      "just the ring is blamed",
+    verdict.check(24_900 <= report.held_back.size <= 25_100, "a quarter is held back"),
+    verdict.check(
       blamed.size == ring_size and blamed.all(each => each.judgment >= judged_count),
+      "just the ring is blamed",
     ),
-    ("the ring is traced", report.contradiction_with(judged_count)?.size == ring_size),
-  ]
-
-  for (name, has_passed) in checks {
-    Console.print("{if has_passed { "ok" } else { "FAILED" }}: {name}")
-  }
-
-  if checks.all(check => check.1) { 0 } else { 1 }
+    verdict.check(report.contradiction_with(judged_count)?.size == ring_size, "the ring is traced"),
+  ])
 }

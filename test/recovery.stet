@@ -7,11 +7,12 @@ import similar { Distance, Judgment }
 
 import ../bench/draw
 import ../bench/judge
+import ../bench/verdict
 
 const study_count = 200
 
 fn main() -> u8 {
-  results = [
+  verdict.exit_code([
     at_least(95.0, "satisfied, of a ranking of 100 records", seed => ranked(100, seed)),
     at_least(99.0, "satisfied, of a ranking of 2,000 records", seed => ranked(2000, seed)),
     at_least(90.0, "satisfied, of 45 pairs in order", ordered_pairs),
@@ -19,9 +20,7 @@ fn main() -> u8 {
     at_least(95.0, "agreement with one who reverses one in ten", seed => duration(0.1, seed)),
     at_least(90.0, "have no height first, with 100 judgments", seed => heights(100, seed)),
     at_least(98.0, "have no height first, with 500 judgments", seed => heights(500, seed)),
-  ]
-
-  if results.all(has_passed => has_passed) { 0 } else { 1 }
+  ])
 }
 
 fn three_weights() -> Distance { Distance.weighted([3.0, 2.0, 1.0, 0.0, 0.0]) }
@@ -71,6 +70,5 @@ fn satisfied(records: [List<F64>], judgments: [Judgment]) -> F64 {
 // Checks the mean of a share over all the studies, as a percentage.
 fn at_least<E>(needed: F64, name: Str, study: pure fn(Int) -> F64 fails E) -> Bool fails E {
   mean = 100.0 * math.sum(parallel.filled_by(study_count, study)) / F64(study_count)
-  Console.print("{if mean >= needed { "ok" } else { "FAILED" }}: {mean.to_fixed(1)}% {name}")
-  mean >= needed
+  verdict.check(mean >= needed, "{mean.to_fixed(1)}% {name}")
 }

@@ -8,20 +8,16 @@ import similar { Distance }
 
 import ../bench/draw
 import ../bench/judge
+import ../bench/verdict
 
 const study_count = 200
 
-fn main() -> u8 {
-  results = [at_most(50.0, 2), at_most(60.0, 5)]
-  if results.all(has_passed => has_passed) { 0 } else { 1 }
-}
+fn main() -> u8 { verdict.exit_code([at_most(50.0, 2), at_most(60.0, 5)]) }
 
 fn at_most(allowed: F64, levels: Int) -> Bool {
   mean =
     math.sum(parallel.filled_by(study_count, seed => tie_percent(levels, seed))) / F64(study_count)
-  verdict = if mean <= allowed { "ok" } else { "FAILED" }
-  Console.print("{verdict}: {mean.to_fixed(1)}% are ties, with {levels} levels")
-  mean <= allowed
+  verdict.check(mean <= allowed, "{mean.to_fixed(1)}% are ties, with {levels} levels")
 }
 
 // This is of the 120 questions after the first round.

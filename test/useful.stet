@@ -1,7 +1,6 @@
 // Compares suggested questions with random ones. slow/useful.stet runs all 200 studies.
 
 import ../bench/gains
+import ../bench/verdict
 
-fn main() -> u8 {
-  if gains.check(50) { 0 } else { 1 }
-}
+fn main() -> u8 { verdict.exit_code(gains.check(50)) }
