@@ -1,3 +1,5 @@
+// The features' shares in a report.
+
 import similar { Distance, Judgment }
 
 import ../bench/draw
@@ -46,26 +48,6 @@ test "the shares are the returned distance's, over all of the judged pairs" {
   expect report.features.map(each => Int(each.feature))
     == [0, 1, 2, 3].sorted_by(feature => -shares[feature])
   expect report.features.all(each => (each.share - shares[each.feature]).abs() < 1e-12)
-}
-
-test "two copies of an irrelevant feature don't look influential by canceling out" {
-  seed = each(0..4)
-  var records = draw.uniform_records(50, 4, seed)
-  for edit record in records { record[3] = record[2] * 1.8 + 32.0 }
-  truth = Distance.projected(4, [[1.0, -1.0, 0.0, 0.0]])
-  report = similar.learn(records, judge.seeded_triplets(truth, records, 300, seed))
-  expect report.features.all(each => (each.share < 0.01) == (each.feature >= 2))
-
-  // In these new records, the two are no longer copies.
-  expect judge.agreement_on_new_records(report.distance, truth) >= 0.97
-}
-
-test "it finds a small difference between features that move together" {
-  seed = each(0..4)
-  records = draw.uniform_records(50, 7, seed).map(row => row[1..].map(x => x + 100.0 * row[0]))
-  truth = Distance.projected(6, [[1.0, -1.0, 0.0, 0.0, 0.0, 0.0]])
-  report = similar.learn(records, judge.seeded_triplets(truth, records, 300, seed))
-  expect judge.agreement_on_new_records(report.distance, truth) >= 0.95
 }
 
 test "a judge who goes by a yes-or-no feature has it ranked first" {

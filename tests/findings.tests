@@ -1,3 +1,5 @@
+// Which judgments a report lists as unreconciled, and in what order.
+
 import similar { Distance, Judgment }
 
 import ../bench/draw

@@ -18,6 +18,14 @@ test "a judge who goes by a meeting's duration is found, from its start and end"
     and axes.all(axis => axis[2] == 0.0) == (options.max_features == 2)
 }
 
+test "it finds a small difference between features that move together" {
+  seed = each(0..4)
+  records = draw.uniform_records(50, 7, seed).map(row => row[1..].map(x => x + 100.0 * row[0]))
+  truth = Distance.projected(6, [[1.0, -1.0, 0.0, 0.0, 0.0, 0.0]])
+  report = similar.learn(records, judge.seeded_triplets(truth, records, 300, seed))
+  expect judge.agreement_on_new_records(report.distance, truth) >= 0.95
+}
+
 // How a measurement is hidden in the last feature, with `x` and `y` as the two before it.
 table Disguise  | by_x: F64 | by_y: F64 {
   beside_one    | 1.0       | 0.0

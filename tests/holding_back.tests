@@ -1,7 +1,10 @@
+// Which judgments are held back, and that nothing is learned from them.
+
 import similar { Judgment, Options, Percent }
 
 import ../bench/judge
 import ./tangled { Steps }
+import ../bench/draw
 
 fn question(judgment: Judgment) -> (Int, Int) {
   (a, b) = (tangled.name(judgment.closer), tangled.name(judgment.farther))
@@ -55,11 +58,23 @@ test "other answers to the held-back questions change neither the split nor what
   expect after.candidates.map(each => each.distance) == before.candidates.map(each => each.distance)
 }
 
-test "every answer to a question is a vote, and the majority wins" {
-  // There's only one question, so nothing is held back.
-  first = Judgment.triplet(0, 1, 2)
-  (majority, minority) = each((first, judge.reversed(first)), (judge.reversed(first), first))
-  report =
-    similar.learn([[0.0, 0.0], [1.0, 0.0], [0.0, 1.0]], [minority, majority, majority, majority])
-  expect report.candidates[each(1, 2)].training == similar.Score { satisfied: 3, total: 4 }
+test "nothing is learned from the held-back judgments, or from records that only they name" {
+  var records = draw.uniform_records(120, 4, 0)
+  var judgments = List.filled_by(40, i => Judgment.triplet(3 * i, 3 * i + 1, 3 * i + 2))
+  options = Options { seed: each(0..3) }
+  before = similar.learn(records, judgments, options)
+  for i in before.held_back {
+    judgments[i] = judge.reversed(judgments[i])
+    records[3 * i][0] += 1000.0
+  }
+
+  after = similar.learn(records, judgments, options)
+  expect after.held_back == before.held_back and after.held_back.size == 10
+  expect after.candidates.map(each => each.distance) == before.candidates.map(each => each.distance)
+}
+
+test "with nothing to hold back, plain distance is kept even though it's wrong" {
+  report = similar.learn([[0.0, 0.0], [1.0, 9.0], [2.0, 1.0]], [Judgment.triplet(0, 1, 2)])
+  expect report.candidates[1].training.satisfied == 1
+  expect report.distance.kind() == :plain and "{report.score}" == "0 of 1"
 }

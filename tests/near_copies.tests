@@ -1,4 +1,4 @@
-// Ignored features that nearly repeat each other don't look influential by canceling out.
+// Ignored features that are copies, or nearly so, don't look influential by canceling out.
 
 import math
 import random { Rng }
@@ -27,6 +27,18 @@ test "a height in centimeters and in rounded inches has almost no share" {
   expect "{report.score}" == "341 of 341"
   expect report.distance.model is :projection(axes)
     and axes.all(axis => axis[2] == 0.0 and axis[3] == 0.0) == (options.max_features == 2)
+}
+
+test "two copies of an irrelevant feature don't look influential by canceling out" {
+  seed = each(0..4)
+  var records = draw.uniform_records(50, 4, seed)
+  for edit record in records { record[3] = record[2] * 1.8 + 32.0 }
+  truth = Distance.projected(4, [[1.0, -1.0, 0.0, 0.0]])
+  report = similar.learn(records, judge.seeded_triplets(truth, records, 300, seed))
+  expect report.features.all(each => (each.share < 0.01) == (each.feature >= 2))
+
+  // In these new records, the two are no longer copies.
+  expect judge.agreement_on_new_records(report.distance, truth) >= 0.97
 }
 
 type Repeat = one_pair | two_pairs | three_copies | parts_and_total

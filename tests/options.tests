@@ -1,3 +1,5 @@
+// Each option has its effect. feature_limit.tests covers `max_features`.
+
 import similar { Distance, Judgment, Options, Report }
 
 import ../bench/draw

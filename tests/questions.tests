@@ -1,3 +1,5 @@
+// What `suggest` gives and refuses, case by case. openness.tests compares it with a slow model.
+
 import json
 import similar { Judgment, Options, Problem, Question }
 

@@ -1,3 +1,5 @@
+// A distance's points are as far apart as their records.
+
 import similar { Distance }
 
 import ../bench/draw
