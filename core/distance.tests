@@ -34,6 +34,15 @@ test "a saved distance reads back the same" (distance: Distance) {
   expect json.decode<Distance>(json.encode(distance)) == distance
 }
 
+test "a distance that was saved earlier loads, measures and is saved again as it was" {
+  saved = `{"feature_count":2,"model":{"projection":[[1,-1],[0,2]]}}`
+  loaded = json.decode<Distance>(saved)
+  expect json.encode(loaded) == saved
+  expect loaded.between([7.0, 3.0], [2.0, 1.0]) == 5.0
+    and loaded.transform([7.0, 3.0]) == [4.0, 6.0]
+  expect json.encode(Distance.plain(2)) == `{"feature_count":2,"model":"plain"}`
+}
+
 test "a damaged distance doesn't load" {
   saved = `{"feature_count":2,"model":{"weights":[1,0.5]}}`
   expect json.decode<Distance>(saved) == Distance.weighted([1.0, 0.5])

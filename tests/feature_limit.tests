@@ -152,6 +152,18 @@ test "plain distance wins if the limit leaves the learned ones worse" {
   expect limited(records, judgments, 1).distance == Distance.plain(4)
 }
 
+test "a limit can spend two places on one measurement that's given twice" {
+  records: List<List<F64>> =
+    List.filled_by(12, i => [F64(i * i % 13), F64(2 * (i * i % 13)), F64(7 * i % 11)])
+  judgments = judge.every_answer(Distance.weighted([2.0, 0.0, 1.0]), records)
+  twice = limited(records, judgments, 2)
+  expect needed_features(twice.candidates[1].distance) == [0, 1]
+  expect twice.distance.kind() == :plain and "{twice.score}" == "653 of 657"
+
+  once = limited(records.map(record => record[..1] + record[2..]), judgments, 2)
+  expect once.distance.kind() == :weights and "{once.score}" == "657 of 657"
+}
+
 type Position = Int where 0 <= it < 6
 type Limit = Int where 1 <= it <= 5
 

@@ -6,16 +6,34 @@ import similar { Distance, Judgment, Options }
 import ../bench/draw
 import ../bench/judge
 
+// There's one a day, with its start and end in minutes, and an unrelated feature.
+const meetings: List<List<F64>> =
+  List.filled_by(20, i => [F64(1440 * i), F64(1440 * i + 10 + 5 * (7 * i % 11)), F64(i * i % 13)])
+
+fn by_duration() -> Distance { Distance.projected(3, [[-1.0, 1.0, 0.0]]) }
+
 test "a judge who goes by a meeting's duration is found, from its start and end" {
-  records: List<List<F64>> =
-    List.filled_by(20, i => [F64(1440 * i), F64(1440 * i + 10 + 5 * (7 * i % 11)), F64(i * i % 13)])
-  judgments = judge.every_answer(Distance.projected(3, [[-1.0, 1.0, 0.0]]), records)
+  judgments = judge.every_answer(by_duration(), meetings)
   options = Options { seed: each(0..10), max_features: each(Int.max_value(), 2) }
-  report = similar.learn(records, judgments, options)
+  report = similar.learn(meetings, judgments, options)
   expect report.score.total == 3118 and report.score.satisfied >= 3100
   expect report.features[2].feature == 2 and report.features[2].share < 0.01
   expect report.distance.model is :projection(axes)
     and axes.all(axis => axis[2] == 0.0) == (options.max_features == 2)
+}
+
+test "a gap takes nearly all of the shares, though another feature matters too" {
+  truth = Distance.projected(3, [[-1.0, 1.0, 0.0], [0.0, 0.0, 4.0]])
+  report = similar.learn(meetings, judge.every_answer(truth, meetings))
+  expect report.distance.kind() == :projection and "{report.score}" == "3382 of 3384"
+  expect report.features[2].feature == 2 and 0.0 < report.features[2].share < 0.001
+}
+
+test "a gap is found from suggested questions" {
+  report = similar.learn(meetings, judge.interview(by_duration(), meetings).judgments)
+  expect report.distance.kind() == :projection and "{report.score}" == "138 of 138"
+  every_answer = judge.every_answer(by_duration(), meetings)
+  expect "{similar.score(report.distance, meetings, every_answer)}" == "3118 of 3118"
 }
 
 test "it finds a small difference between features that move together" {

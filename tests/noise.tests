@@ -97,6 +97,13 @@ test "noise around zero is still a difference" {
   expect report.candidates.all(each => each.training.satisfied == 1)
 }
 
+test "noise from a 32-bit float is still a difference, and can take over" {
+  narrowed = 0.30000001192092896
+  report = learn_example([prices, sweetnesses, [0.3, 0.3, narrowed, narrowed, narrowed]])
+  expect report.distance.kind() == :weights and "{report.score}" == "5 of 5"
+  expect report.features[0].feature == 2 and report.features[0].share > 0.99
+}
+
 test "records that differ by noise are still two records in what's held back" {
   judgments = [Judgment.triplet(0, 2, 3), Judgment.triplet(1, 2, 3)]
   expect similar.learn([[0.3], [0.3], [1.0], [2.0]], judgments).held_back.size == 0

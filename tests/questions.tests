@@ -115,6 +115,11 @@ test "a missing record in a question is refused next, and a negative count last"
   expect "{Problem.negative_count(-1)}" == "the count of questions can't be negative, but it's -1"
 }
 
+test "of two missing choices, the first is reported" {
+  refusal = "{similar.suggest(three, [], 5, [question(0, 9, 7)])}" catch problem { "{problem}" }
+  expect refusal == "question 0 names record 9, which doesn't exist"
+}
+
 test "the same input gives the same list, and another seed gives another" {
   records = draw.uniform_records(40, 3, 0)
   judgments = judge.seeded_triplets(similar.Distance.plain(3), records, each(0, 20), 0)

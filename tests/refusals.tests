@@ -1,6 +1,6 @@
-// Which input `learn` refuses, and what it says. questions.tests has the same for `suggest`.
+// Which input is refused, and with what words. questions.tests has the same for `suggest`.
 
-import similar { Judgment, Options, Problem }
+import similar { Distance, Judgment, Options, Problem }
 
 test "bad input is refused" {
   expect similar.learn([], []) fails :no_records
@@ -10,10 +10,21 @@ test "bad input is refused" {
   expect similar.learn([[1e308], [0.0], [-1e308]], [Judgment.triplet(0, 1, 2)]) fails :out_of_range
 }
 
+test "scoring takes no records at all, but refuses those of the wrong size for its distance" {
+  expect "{similar.score(Distance.plain(2), [], [])}" == "0 of 0"
+  expect similar.score(Distance.plain(2), [[0.0], [1.0]], []) fails :bad_record(0, 2)
+  expect similar.score(Distance.plain(1), [[0.0], [1.0, 2.0]], []) fails :bad_record(1, 1)
+}
+
 test "a refusal says what's wrong, and where" {
   expect "{Problem.wrong_size(2, 1)}" == "expected 2 features, but found 1"
   expect "{Problem.not_finite(3)}" == "feature 3 isn't a finite number"
+  expect "{Problem.out_of_range}"
+    == "a result doesn't fit in a 64-bit float, so rescale the features"
+  expect "{Problem.no_records}" == "there are no records to learn from"
   expect "{Problem.bad_record(4, 2)}" == "record 4 isn't a list of 2 finite numbers"
+  expect "{Problem.bad_record(0, 2)}" == "record 0 isn't a list of 2 finite numbers"
+  expect "{Problem.bad_record(1, 1)}" == "record 1 isn't a list of 1 finite number"
   expect "{Problem.no_such_record(5, 9)}" == "judgment 5 names record 9, which doesn't exist"
 }
 
