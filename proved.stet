@@ -6,6 +6,7 @@ import ./core/influence
 import ./core/judging { Judgment, has_same_records }
 import ./core/vector
 import ./similar { Options, Report }
+import ./training/candidates
 import ./training/examples
 
 // Either both directions are refused, or both give the same number.
@@ -55,7 +56,12 @@ pub proof fn held_back_is_ignored(first: Input, second: Input, options: Options)
         )
 
         // The features that a limit keeps only depend on the training pairs too.
-        if similar.train(first.records, first.records[0].size, training, options) returns trained {
+        if candidates.train(
+          first.records,
+          first.records[0].size,
+          training,
+          options,
+        ) returns trained {
           influence.unnamed_records_are_ignored(
             trained[1],
             options.max_features,

@@ -9,8 +9,7 @@
 
 pub module
 
-import random
-
+import ./asking/committee
 import ./asking/pool
 import ./asking/question
 import ./asking/ranking
@@ -21,12 +20,11 @@ import ./core/influence
 import ./core/judging { is_outcome_of, is_well_formed, satisfied_count, satisfies }
 import ./core/pairs
 import ./core/problem
-import ./training/examples { Examples }
+import ./training/candidates { train_within_limit }
 import ./training/holdout
 import ./training/loss
 import ./training/noise { is_only_noise }
-import ./training/projection
-import ./training/weights
+import ./training/options
 
 pub type Choice = question.Choice
 pub type Distance = distance.Distance
@@ -36,31 +34,15 @@ pub type Judgment = judging.Judgment
 pub type Kind = distance.Kind
 pub type Margin = loss.Margin
 pub type Model = distance.Model
+pub type Options = options.Options
 pub type Outcome = judging.Outcome
 pub type Pair = judging.Pair
 pub type Percent = holdout.Percent
+pub type Positive = options.Positive
 pub type Problem = problem.Problem
 pub type Question = question.Question
 pub type Reason = findings.Reason
 pub type Score = judging.Score
-
-pub type Positive = Int where it >= 1
-
-pub data Options {
-  // How much farther apart training tries to put each farther pair: 0.2 is 20% farther. It
-  // settles for less if that satisfies clearly more judgments.
-  margin: Margin = 0.2,
-  // The share of the distinct comparisons that's held back from training.
-  held_back_percent: Percent = 25,
-  // The projection has this many axes, or one for each feature if that's fewer.
-  max_axes: Positive = 4,
-  // The most steps to take in each of training's stages.
-  max_steps: Positive = 100,
-  // Decides which judgments are held back, and where the projection starts.
-  seed: Int = 0,
-  // Each learned distance keeps this many of its most influential features, and drops the rest.
-  max_features: Positive = Int.max_value(),
-}
 
 // A distance that was considered, and how it did on the two sets of judgments.
 pub data Candidate { distance: Distance, training: Score, held_back: Score }
@@ -219,9 +201,9 @@ pub fn learn(records: [List<F64>], judgments: [Judgment], options: Options = Opt
 
   numbering = pairs.number(records, judgments)
   is_held_back = holdout.choose(numbering.comparisons, options.held_back_percent, options.seed)
-  (held_back, others) = split(is_held_back)
-  training = picked(judgments, others)
-  testing = picked(judgments, held_back)
+  (held_back, others) = holdout.split(is_held_back)
+  training = holdout.picked(judgments, others)
+  testing = holdout.picked(judgments, held_back)
 
   [plain, weighted, projected] = train_within_limit(records, feature_count, training, options)
   candidates = [
@@ -303,148 +285,12 @@ pub fn suggest(
 
   var questions = pool.gather(records, judgments, leave_out, pool.size_for(count), options.seed)
   if questions.size > 1 and not judgments.is_empty() {
-    ranking.rank(
-      edit questions,
-      count,
-      committee(records, feature_count, judgments, options),
-      records,
-      judgments,
-    )
+    members = committee.train(records, feature_count, judgments, options)
+    ranking.rank(edit questions, count, members, records, judgments)
   }
 
   questions.truncate(count)
   questions
-}
-
-// These were tuned on simulated judges. Members that train for longer choose worse questions.
-const committee_samples = 8
-const sample_percent = 80
-const max_sample_steps = 30
-
-// This keeps the whole committee about as quick to train as `learn` is on 100,000 judgments.
-const max_sample_size = 20_000
-
-// Distances that the judgments might lead to: plain distance, and what training makes of several
-// samples of them.
-fn committee(
-  records: [List<F64>],
-  feature_count: Size,
-  judgments: [Judgment],
-  options: Options,
-) -> List<Distance> fails Problem {
-  claim if succeeds {
-    result.all(member => member.feature_count == feature_count)
-  } else {
-    fails :out_of_range
-  }
-
-  size = min((judgments.size * sample_percent).ceil_div(100), max_sample_size)
-  max_steps = min(options.max_steps, max_sample_steps)
-  var rng = random.new(options.seed), members: List<Distance> = [Distance.plain(feature_count)]
-  for _ in 0..committee_samples {
-    // A sample's order is random, so each projection starts from a different place.
-    sample = rng.sample(judgments, size)
-    [_, weighted, projected] =
-      train(records, feature_count, sample, Options { ..options, max_steps })
-    members.push(weighted)
-    members.push(projected)
-  }
-
-  members
-}
-
-// Returns the positions of the judgments that are held back, and of the others.
-fn split(is_held_back: [Bool]) -> (List<Int>, List<Int>) {
-  claim every i in result.0 { 0 <= i < is_held_back.size }
-  claim every i, is_held in is_held_back { result.0.has(i) == is_held }
-  claim result.0.strictly_sorted((a, b) => a < b)
-  claim result.1 == range_list(0, is_held_back.size).filter(i => not result.0.has(i))
-  claim result.0.size + result.1.size == is_held_back.size
-
-  positions = List.filled_by(is_held_back.size, i => Int(i))
-  prove positions == range_list(0, is_held_back.size)
-  (positions.filter(i => is_held_back[i]), positions.filter(i => not is_held_back[i]))
-}
-
-fn picked(judgments: [Judgment], positions: [Int]) -> List<Judgment> {
-  claim result == positions.filter_map(i => judgments.get(i))
-  claim result.size == positions.size
-
-  positions.map(i => judgments[i])
-}
-
-// Returns the candidates' distances. It's never given the held-back judgments, so they have no say
-// in which features are kept either.
-fn train_within_limit(
-  records: [List<F64>],
-  feature_count: Size,
-  training: [Judgment],
-  options: Options,
-) -> [Distance; 3] fails Problem {
-  [plain, weighted, projected] = train(records, feature_count, training, options)
-  [
-    plain,
-    influence.keep_top(weighted, options.max_features, records, training),
-    influence.keep_top(projected, options.max_features, records, training),
-  ]
-}
-
-// Returns plain distance, the weights and the projection, with no limit on their features.
-internal fn train(
-  records: [List<F64>],
-  feature_count: Size,
-  training: [Judgment],
-  options: Options,
-) -> [Distance; 3] fails Problem {
-  claim if succeeds {
-    identical(result[0], Distance.plain(feature_count))
-      and result.all(each => each.feature_count == feature_count)
-      and result[1].model is :weights(_)
-      and result[2].model is :projection(_)
-  }
-
-  claim if succeeds {
-    every feature in 0..feature_count {
-      if is_only_noise(records, training, feature) {
-        result[1].model.ignores(feature) and result[2].model.ignores(feature)
-      }
-    }
-  }
-
-  claim succeeds or fails :out_of_range
-
-  (weighted, projected) = fit_both(Examples.of(records, feature_count, training), options)
-  [Distance.plain(feature_count), weighted, projected]
-}
-
-// Returns the best weights and the best projection, from each choice of units that's worth trying.
-fn fit_both(take prepared: Examples, options: Options) -> (Distance, Distance) fails Problem {
-  claim if succeeds {
-    every feature in 0..(old prepared).feature_count() {
-      if (old prepared).never_differs(feature) {
-        result.0.model.ignores(feature) and result.1.model.ignores(feature)
-      }
-    }
-  }
-
-  Options { margin, max_axes, max_steps, seed, .. } = options
-  stages = loss.stages(margin)
-  var weighted = weights.fit(prepared, stages, max_steps)
-  var projected = projection.fit(prepared, stages, max_steps, max_axes, seed)
-  while prepared.widen() {
-    invariant every feature in 0..prepared.feature_count() {
-      if (old prepared).never_differs(feature) {
-        prepared.never_differs(feature)
-          and weighted.distance.model.ignores(feature)
-          and projected.distance.model.ignores(feature)
-      }
-    }
-
-    weighted.keep_better(weights.fit(prepared, stages, max_steps))
-    projected.keep_better(projection.fit(prepared, stages, max_steps, max_axes, seed))
-  }
-
-  (weighted.distance, projected.distance)
 }
 
 fn assess(

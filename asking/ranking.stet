@@ -1,5 +1,5 @@
-// Ranks questions by how much a committee of distances disagrees about them. Each member gives a
-// soft vote, so a close call, which a judge would be unsure of too, counts for little.
+// Ranks questions by how much the distances from committee.stet disagree about them. Each member
+// gives a soft vote, so a close call, which a judge would be unsure of too, counts for little.
 //
 // The most disputed questions tend to be about the same dispute, and a batch of those is no better
 // than a random one. So once a question is chosen, what its answer would tell is taken out of the

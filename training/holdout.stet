@@ -2,6 +2,7 @@
 
 import random
 
+import ../core/judging { Judgment }
 import ../core/pairs { Comparison }
 
 pub type Percent = Int where 1 <= it <= 99
@@ -29,4 +30,24 @@ pub fn choose(comparisons: [Comparison], percent: Percent, seed: Int) -> List<Bo
   var rng = random.new(seed)
   held_back = Set.of(rng.sample(questions, count))
   comparisons.map(comparison => held_back.has(question(comparison)))
+}
+
+// Returns the positions of the judgments that are held back, and of the others.
+pub fn split(is_held_back: [Bool]) -> (List<Int>, List<Int>) {
+  claim every i in result.0 { 0 <= i < is_held_back.size }
+  claim every i, is_held in is_held_back { result.0.has(i) == is_held }
+  claim result.0.strictly_sorted((a, b) => a < b)
+  claim result.1 == range_list(0, is_held_back.size).filter(i => not result.0.has(i))
+  claim result.0.size + result.1.size == is_held_back.size
+
+  positions = List.filled_by(is_held_back.size, i => Int(i))
+  prove positions == range_list(0, is_held_back.size)
+  (positions.filter(i => is_held_back[i]), positions.filter(i => not is_held_back[i]))
+}
+
+pub fn picked(judgments: [Judgment], positions: [Int]) -> List<Judgment> {
+  claim result == positions.filter_map(i => judgments.get(i))
+  claim result.size == positions.size
+
+  positions.map(i => judgments[i])
 }
