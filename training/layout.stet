@@ -7,8 +7,8 @@ import math
 import ../core/vector { add_scaled, without }
 
 pub type Layout {
-  width: Size,
-  axis_count: Size,
+  pub readonly width: Size,
+  pub readonly axis_count: Size,
   // A gap that's shut is all zeros.
   gaps: List<List<F64>>,
   // Orthonormal directions that span the gaps, whether they're open or shut.
