@@ -9,16 +9,8 @@ pub type Margin = F64 where it > 0.0 and it.is_finite()
 
 // The cost is 0 from the `target` contrast up. It levels off toward 1 once the shortfall is past
 // `softness`, so a judgment that's plainly wrong hardly pulls on the model.
-pub data Loss {
-  target: F64,
-  softness: F64,
-  // Whether every unsatisfied judgment costs `miss_cost`, however far off it is. That's nearly
-  // twice the most that a satisfied one can cost, so a wider margin seldom makes up for a lost
-  // judgment.
-  is_capped: Bool = false,
-}
+pub data Loss { target: F64, softness: F64 }
 
-const miss_cost = 0.5
 const min_softness = 0.2
 
 // A cost, and its derivatives by the two squared distances.
@@ -40,20 +32,7 @@ pub fn stages(margin: Margin) -> List<Loss> {
 pub const close_stages: List<Loss> =
   [1e-2, 5e-4, 1e-5].map(target => Loss { target, softness: min_softness })
 
-// The loss that results are compared by. It's capped, since a stage can lower its own loss by
-// blurring the distance, which makes a judge's mistakes less wrong and satisfies none of them.
-pub fn yardstick(all_stages: [Loss]) -> Loss {
-  Loss { ..all_stages[all_stages.size - 1], is_capped: true }
-}
-
-// Counts a model's unsatisfied examples, given a way to measure its total for any loss.
-pub fn count_missed(measure: fn(Loss) -> F64) -> F64 {
-  measure(Loss { target: 0.0, softness: min_softness, is_capped: true }) / miss_cost
-}
-
 pub fn Loss.cost(self, near: F64, far: F64) -> Cost {
-  if @is_capped and near >= far { return Cost { value: miss_cost } }
-
   total = near + far
 
   // If both pairs have collapsed, it's a tie, with no slope to follow.

@@ -25,4 +25,9 @@ test "the value is the loss, and the gradient is its own, for any number of axes
   expect (
     slope(matrix, axes.size, items, stage).value - math.sum_of(costs, cost => cost.value)
   ).abs() < 1e-12
+
+  // `measure` has to see just what `slope` does.
+  var total = 0.0
+  for each in measure(matrix, axes.size, items) { total += stage.cost(each.near, each.far).value }
+  expect total == slope(matrix, axes.size, items, stage).value
 }

@@ -9,7 +9,8 @@ import ./layout { Layout }
 import ./loss { Loss }
 import ./matrix
 import ./minimize { Slope }
-import ./search { Fit, Standing, Trial }
+import ./search { Trial }
+import ./standing { Fit, Squares, Standing }
 import ./start
 
 pub fn fit(examples: Examples, stages: [Loss], max_steps: Int, max_axes: Int, seed: Int) -> Fit
@@ -59,7 +60,7 @@ data Solution { layout: Layout, trial: Trial }
 fn Task.solve(self) -> Solution {
   layout = Layout(@width, @axis_count, gaps.find(@examples, @width))
   shut = @train(layout.with_all_shut())
-  if layout.open_count() == 0 or not shut.trial.standing.has_room(@examples.size) { return shut }
+  if layout.open_count() == 0 or not shut.trial.standing.has_room() { return shut }
 
   open = @pruned(@train(layout))
   if open.is_clearly_better(shut) { open } else { shut }
@@ -72,7 +73,7 @@ fn Task.pruned(self, take full: Solution) -> Solution {
 
   stage = full.trial.stage
   point = minimize.descend(full.trial.point, @max_steps, at => @slope(layout, at, stage))
-  standing = Standing.of(@stages, each => @slope(layout, point, each).value)
+  standing = Standing.of(@measure(layout, point), @stages[@stages.size - 1])
   fewer = Solution { layout, trial: Trial { point, stage, standing } }
   if full.is_clearly_better(fewer) { full } else { fewer }
 }
@@ -88,9 +89,8 @@ fn Task.train(self, take layout: Layout) -> Solution {
     start.at_random(@examples, layout, @seed),
     @stages,
     @max_steps,
-    @examples.size,
     (from, stage, steps) => minimize.descend(from, steps, at => @slope(layout, at, stage)),
-    (at, stage) => @slope(layout, at, stage).value,
+    at => @measure(layout, at),
   )
 
   Solution { layout, trial }
@@ -99,4 +99,8 @@ fn Task.train(self, take layout: Layout) -> Solution {
 fn Task.slope(self, layout: Layout, point: [F64], stage: Loss) -> Slope {
   by_matrix = matrix.slope(layout.matrix(point), @axis_count, @examples, stage)
   Slope { value: by_matrix.value, gradient: layout.gradient(by_matrix.gradient) }
+}
+
+fn Task.measure(self, layout: Layout, point: [F64]) -> List<Squares> {
+  matrix.measure(layout.matrix(point), @axis_count, @examples)
 }

@@ -7,7 +7,8 @@ import ../core/problem { Problem }
 import ./examples { Example, Examples }
 import ./loss { Loss }
 import ./minimize { Slope }
-import ./search { Fit }
+import ./search
+import ./standing { Fit, Squares }
 
 pub fn fit(examples: Examples, stages: [Loss], max_steps: Int) -> Fit fails Problem {
   claim if succeeds {
@@ -27,13 +28,12 @@ pub fn fit(examples: Examples, stages: [Loss], max_steps: Int) -> Fit fails Prob
     List.filled(examples.feature_count(), 1.0),
     stages,
     max_steps,
-    examples.items.size,
     (from, stage, steps) => minimize.descend(
       revived(from),
       steps,
       at => slope(at, examples.items, stage),
     ),
-    (at, stage) => slope(at, examples.items, stage).value,
+    at => examples.items.map(example => squares(at, example)),
   )
 
   // Only a weight's square matters, so the search was free to make it negative.
@@ -52,8 +52,8 @@ fn revived(weights: [F64]) -> List<F64> {
 fn slope(weights: [F64], examples: [Example], stage: Loss) -> Slope {
   var value = 0.0, gradient = List.filled(weights.size, 0.0)
   for example in examples {
-    cost =
-      stage.cost(squared_length(weights, example.closer), squared_length(weights, example.farther))
+    measured = squares(weights, example)
+    cost = stage.cost(measured.near, measured.far)
     if cost.value == 0.0 { continue }
 
     value += cost.value
@@ -64,6 +64,13 @@ fn slope(weights: [F64], examples: [Example], stage: Loss) -> Slope {
   }
 
   Slope { value, gradient }
+}
+
+fn squares(weights: [F64], example: Example) -> Squares {
+  Squares {
+    near: squared_length(weights, example.closer),
+    far: squared_length(weights, example.farther),
+  }
 }
 
 fn squared_length(weights: [F64], difference: [F64]) -> F64 {
