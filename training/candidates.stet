@@ -5,10 +5,10 @@ import ../core/influence
 import ../core/judging { Judgment }
 import ../core/problem { Problem }
 import ./examples { Examples }
-import ./loss
 import ./noise { is_only_noise }
 import ./options { Options }
 import ./projection
+import ./search { Plan }
 import ./weights
 
 // Returns the candidates' distances. It's never given the held-back judgments, so they have no say
@@ -66,9 +66,9 @@ fn fit_both(take prepared: Examples, options: Options) -> (Distance, Distance) f
   }
 
   Options { margin, max_axes, max_steps, seed, .. } = options
-  stages = loss.stages(margin)
-  var weighted = weights.fit(prepared, stages, max_steps)
-  var projected = projection.fit(prepared, stages, max_steps, max_axes, seed)
+  plan = Plan(margin, max_steps)
+  var weighted = weights.fit(prepared, plan)
+  var projected = projection.fit(prepared, plan, max_axes, seed)
   while prepared.widen() {
     invariant every feature in 0..prepared.feature_count() {
       if (old prepared).never_differs(feature) {
@@ -78,8 +78,8 @@ fn fit_both(take prepared: Examples, options: Options) -> (Distance, Distance) f
       }
     }
 
-    weighted.keep_better(weights.fit(prepared, stages, max_steps))
-    projected.keep_better(projection.fit(prepared, stages, max_steps, max_axes, seed))
+    weighted.keep_better(weights.fit(prepared, plan))
+    projected.keep_better(projection.fit(prepared, plan, max_axes, seed))
   }
 
   (weighted.distance, projected.distance)

@@ -6,15 +6,12 @@ import ../core/vector
 import ./examples { Example, Examples }
 import ./gaps
 import ./layout { Layout }
-import ./loss { Loss }
-import ./matrix
-import ./minimize { Slope }
-import ./search { Trial }
-import ./standing { Fit, Squares, Standing }
+import ./projector { Projector }
+import ./search { Plan, Trial }
+import ./standing { Fit }
 import ./start
 
-pub fn fit(examples: Examples, stages: [Loss], max_steps: Int, max_axes: Int, seed: Int) -> Fit
-    fails Problem {
+pub fn fit(examples: Examples, plan: Plan, max_axes: Int, seed: Int) -> Fit fails Problem {
   claim if succeeds {
     result.distance.model is :projection(_)
       and result.distance.feature_count == examples.feature_count()
@@ -31,7 +28,7 @@ pub fn fit(examples: Examples, stages: [Loss], max_steps: Int, max_axes: Int, se
   width = examples.feature_count()
   axis_count = min(max_axes, width)
 
-  best = Task { examples: examples.items, width, axis_count, stages, max_steps, seed }.solve()
+  best = Task { examples: examples.items, width, axis_count, plan, seed }.solve()
   learned = best.layout.matrix(best.trial.point)
 
   var axes = List<List<F64>>()
@@ -44,14 +41,7 @@ pub fn fit(examples: Examples, stages: [Loss], max_steps: Int, max_axes: Int, se
   Fit { distance: Distance.projected(width, axes), standing: best.trial.standing }
 }
 
-data Task {
-  examples: [Example],
-  width: Size,
-  axis_count: Size,
-  stages: [Loss],
-  max_steps: Int,
-  seed: Int,
-}
+data Task { examples: [Example], width: Size, axis_count: Size, plan: Plan, seed: Int }
 
 data Solution { layout: Layout, trial: Trial }
 
@@ -71,10 +61,8 @@ fn Task.pruned(self, take full: Solution) -> Solution {
   layout = full.layout.with_minor_shut(full.trial.point)
   if not (0 < layout.open_count() < full.layout.open_count()) { return full }
 
-  stage = full.trial.stage
-  point = minimize.descend(full.trial.point, @max_steps, at => @slope(layout, at, stage))
-  standing = Standing.of(@measure(layout, point), @stages[@stages.size - 1])
-  fewer = Solution { layout, trial: Trial { point, stage, standing } }
+  trial = @plan.run(Projector { examples: @examples, layout }, full.trial.point, full.trial.stage)
+  fewer = Solution { layout, trial }
   if full.is_clearly_better(fewer) { full } else { fewer }
 }
 
@@ -85,22 +73,7 @@ fn Solution.is_clearly_better(self, other: Solution) -> Bool {
 }
 
 fn Task.train(self, take layout: Layout) -> Solution {
-  trial = search.best_stage(
-    start.at_random(@examples, layout, @seed),
-    @stages,
-    @max_steps,
-    (from, stage, steps) => minimize.descend(from, steps, at => @slope(layout, at, stage)),
-    at => @measure(layout, at),
-  )
-
+  from = start.at_random(@examples, layout, @seed)
+  trial = @plan.best_stage(Projector { examples: @examples, layout }, from)
   Solution { layout, trial }
-}
-
-fn Task.slope(self, layout: Layout, point: [F64], stage: Loss) -> Slope {
-  by_matrix = matrix.slope(layout.matrix(point), @axis_count, @examples, stage)
-  Slope { value: by_matrix.value, gradient: layout.gradient(by_matrix.gradient) }
-}
-
-fn Task.measure(self, layout: Layout, point: [F64]) -> List<Squares> {
-  matrix.measure(layout.matrix(point), @axis_count, @examples)
 }

@@ -7,10 +7,10 @@ import ../core/problem { Problem }
 import ./examples { Example, Examples }
 import ./loss { Loss }
 import ./minimize { Slope }
-import ./search
+import ./search { Plan, Trainee }
 import ./standing { Fit, Squares }
 
-pub fn fit(examples: Examples, stages: [Loss], max_steps: Int) -> Fit fails Problem {
+pub fn fit(examples: Examples, plan: Plan) -> Fit fails Problem {
   claim if succeeds {
     result.distance.model is :weights(_)
       and result.distance.feature_count == examples.feature_count()
@@ -24,22 +24,26 @@ pub fn fit(examples: Examples, stages: [Loss], max_steps: Int) -> Fit fails Prob
 
   claim succeeds or fails :out_of_range
 
-  best = search.best_stage(
-    List.filled(examples.feature_count(), 1.0),
-    stages,
-    max_steps,
-    (from, stage, steps) => minimize.descend(
-      revived(from),
-      steps,
-      at => slope(at, examples.items, stage),
-    ),
-    at => examples.items.map(example => squares(at, example)),
-  )
+  equal = List.filled(examples.feature_count(), 1.0)
+  best = plan.best_stage(Weigher { examples: examples.items }, equal)
 
   // Only a weight's square matters, so the search was free to make it negative.
   Fit {
     distance: Distance.weighted(examples.in_original_units(best.point.map(weight => weight.abs()))),
     standing: best.standing,
+  }
+}
+
+// The weights as training sees them: a point has one for each feature.
+data Weigher { examples: [Example] }
+
+Weigher is Trainee {
+  fn descend(self, from: [F64], stage: Loss, max_steps: Int) -> List<F64> {
+    minimize.descend(revived(from), max_steps, point => slope(point, @examples, stage))
+  }
+
+  fn measure(self, point: [F64]) -> List<Squares> {
+    @examples.map(example => squares(point, example))
   }
 }
 

@@ -6,7 +6,7 @@ import ./gradient
 fn truth() -> Distance { Distance.weighted([3.0, 0.0, 1.0, 0.0, 0.0]) }
 
 fn fitted(records: [List<F64>], judgments: [Judgment]) -> Distance {
-  fit(Examples.of(records, 5, judgments), loss.stages(0.2), 100).distance
+  fit(Examples.of(records, 5, judgments), Plan(0.2, 100)).distance
 }
 
 test "the gradient is the loss's" {
