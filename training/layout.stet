@@ -1,58 +1,69 @@
 // How a point of the search stands for a projection's matrix. For each axis in turn, the point has
 // a coefficient for each feature, and then one for each gap. Only a gap's own coefficient can move
-// an axis across it, and that's in a unit that suits the gap. A gap that's shut has no effect.
+// an axis across it, and that's in a unit that suits the gap.
 
 import math
 
 import ../core/vector { add_scaled, without }
 
+// An open gap holds its mix of the features. A shut one keeps its place in a point, with no effect.
+type Gap = open(List<F64>) | shut
+
 pub type Layout {
   pub readonly width: Size,
   pub readonly axis_count: Size,
-  // A gap that's shut is all zeros.
-  gaps: List<List<F64>>,
+  gaps: List<Gap>,
   // Orthonormal directions that span the gaps, whether they're open or shut.
   across: List<List<F64>>,
 }
 
-pub fn Layout.new(width: Size, axis_count: Size, take gaps: List<List<F64>>) -> Layout {
+// One axis's part of a point.
+data Axis { by_feature: [F64], by_gap: [F64] }
+
+// Every gap starts out open.
+pub fn Layout.new(width: Size, axis_count: Size, mixes: [List<F64>]) -> Layout {
   var across = List<List<F64>>()
-  for gap in gaps {
+  for mix in mixes {
     // The second pass takes out the first one's rounding error.
-    rest = without(without(gap, across), across)
+    rest = without(without(mix, across), across)
     length = vector.length(rest)
     across.push(rest.map(x => x / length))
   }
 
-  Layout { width, axis_count, gaps, across }
+  Layout { width, axis_count, gaps: mixes.map(mix => Gap.open(mix)), across }
 }
 
-pub fn Layout.open_count(self) -> Int { @gaps.count(gap => gap.any(x => x != 0.0)) }
+pub fn Layout.open_count(self) -> Int { @gaps.count(gap => gap is :open(_)) }
 
-pub fn Layout.with_all_shut(self) -> Layout {
-  Layout { ..self, gaps: @gaps.map(_ => List.filled(@width, 0.0)) }
-}
-
-// A gap is minor if its coefficients are under this share of a point's length.
-const minor = 0.2
-
-pub fn Layout.with_minor_shut(self, point: [F64]) -> Layout {
+// The same layout, with the gaps at some positions shut.
+pub fn Layout.shutting(self, should_shut: fn(Int) -> Bool) -> Layout {
   var layout = copy self
-  for i, edit gap in layout.gaps {
-    own = List.filled_by(@axis_count, axis => point.chunk(axis, @width + @gaps.size)[@width + i])
-    if vector.length(own) < minor * vector.length(point) { gap.fill(0.0) }
+  for position, edit gap in layout.gaps {
+    if should_shut(position) { gap = :shut }
   }
 
   layout
+}
+
+// A point's coefficient for one gap, on each axis.
+pub fn Layout.on_each_axis(self, point: [F64], gap: Int) -> List<F64> {
+  List.filled_by(@axis_count, axis => @axis_of(point, axis).by_gap[gap])
 }
 
 // The matrix that a point stands for, which holds each axis in turn.
 pub fn Layout.matrix(self, point: [F64]) -> List<F64> {
   var matrix = List<F64>()
   for axis in 0..@axis_count {
-    own = point.chunk(axis, @width + @gaps.size)
-    var row = without(own[..@width], @across)
-    for i, gap in @gaps { add_scaled(edit row, own[@width + i], gap) }
+    Axis { by_feature, by_gap } = @axis_of(point, axis)
+    var row = without(by_feature, @across)
+    for i, gap in @gaps {
+      match gap {
+        :open(mix) => add_scaled(edit row, by_gap[i], mix)
+        // Adding 0 can turn a -0 into 0, so without this some learned zeros would change sign.
+        :shut => for edit x in row { x += by_gap[i] * 0.0 }
+      }
+    }
+
     matrix.append(row)
   }
 
@@ -68,5 +79,13 @@ pub fn Layout.gradient(self, by_matrix: [F64]) -> List<F64> {
 
 // What each of an axis's coefficients is multiplied by, in measuring this difference.
 pub fn Layout.coordinates(self, difference: [F64]) -> List<F64> {
-  without(difference, @across) + @gaps.map(gap => math.dot(gap, difference))
+  without(difference, @across) + @gaps.map(gap => match gap {
+    :open(mix) => math.dot(mix, difference)
+    :shut => 0.0
+  })
+}
+
+fn Layout.axis_of(self, point: [F64], axis: Int) -> Axis {
+  own = point.chunk(axis, @width + @gaps.size)
+  Axis { by_feature: own[..@width], by_gap: own[@width..] }
 }

@@ -1,15 +1,15 @@
-// Learns a linear projection onto a few axes.
+// Learns a linear projection onto a few axes. gaps.stet finds the gaps that it might go by,
+// layout.stet gives them coefficients of their own, and gap_policy.stet decides which are used.
 
 import ../core/distance { Distance }
 import ../core/problem { Problem }
 import ../core/vector
-import ./examples { Example, Examples }
+import ./examples { Examples }
+import ./gap_policy
 import ./gaps
 import ./layout { Layout }
-import ./projector { Projector }
-import ./search { Plan, Trial }
+import ./search { Plan }
 import ./standing { Fit }
-import ./start
 
 pub fn fit(examples: Examples, plan: Plan, max_axes: Int, seed: Int) -> Fit fails Problem {
   claim if succeeds {
@@ -28,7 +28,8 @@ pub fn fit(examples: Examples, plan: Plan, max_axes: Int, seed: Int) -> Fit fail
   width = examples.feature_count()
   axis_count = min(max_axes, width)
 
-  best = Task { examples: examples.items, width, axis_count, plan, seed }.solve()
+  layout = Layout(width, axis_count, gaps.find(examples.items, width))
+  best = gap_policy.train(examples.items, layout, plan, seed)
   learned = best.layout.matrix(best.trial.point)
 
   var axes = List<List<F64>>()
@@ -39,41 +40,4 @@ pub fn fit(examples: Examples, plan: Plan, max_axes: Int, seed: Int) -> Fit fail
   }
 
   Fit { distance: Distance.projected(width, axes), standing: best.trial.standing }
-}
-
-data Task { examples: [Example], width: Size, axis_count: Size, plan: Plan, seed: Int }
-
-data Solution { layout: Layout, trial: Trial }
-
-// A gap is only used if it earns its place. Even a trace of one takes large coefficients that
-// cancel out, and those would make its features look influential.
-fn Task.solve(self) -> Solution {
-  layout = Layout(@width, @axis_count, gaps.find(@examples, @width))
-  shut = @train(layout.with_all_shut())
-  if layout.open_count() == 0 or not shut.trial.standing.has_room() { return shut }
-
-  open = @pruned(@train(layout))
-  if open.is_clearly_better(shut) { open } else { shut }
-}
-
-// Shuts the minor gaps, unless they're missed even after the rest has had a stage to adjust.
-fn Task.pruned(self, take full: Solution) -> Solution {
-  layout = full.layout.with_minor_shut(full.trial.point)
-  if not (0 < layout.open_count() < full.layout.open_count()) { return full }
-
-  trial = @plan.run(Projector { examples: @examples, layout }, full.trial.point, full.trial.stage)
-  fewer = Solution { layout, trial }
-  if full.is_clearly_better(fewer) { full } else { fewer }
-}
-
-// Each open gap counts as a miss, since its coefficients could satisfy one more example by chance.
-fn Solution.is_clearly_better(self, other: Solution) -> Bool {
-  extra = @layout.open_count() - other.layout.open_count()
-  @trial.standing.with_more_misses(extra).misses_clearly_fewer(other.trial.standing)
-}
-
-fn Task.train(self, take layout: Layout) -> Solution {
-  from = start.at_random(@examples, layout, @seed)
-  trial = @plan.best_stage(Projector { examples: @examples, layout }, from)
-  Solution { layout, trial }
 }
