@@ -48,8 +48,16 @@ spec fn is_same(originals: [Int], other: Question, asked: Question) -> Bool {
     and ((a == asked.first and b == asked.second) or (a == asked.second and b == asked.first))
 }
 
+// Ranking can only find the useful questions among those that were gathered, and its time grows
+// with their number. So even a small round gets thousands to choose from, and a large one gets a
+// few for each question. Up to a round of 500, they all fit in ranking.stet's `max_compared`.
+const min_choices = 3000
+const choices_per_question = 4
+
 // How many questions to gather, to choose `count` from. A huge count just means all of them.
-pub fn size_for(count: Int) -> Int { count.saturating_mul(4).saturating_add(3000) }
+pub fn size_for(count: Int) -> Int {
+  count.saturating_mul(choices_per_question).saturating_add(min_choices)
+}
 
 // Returns `wanted` open questions in a random order, or all of them if there are fewer.
 pub fn gather(

@@ -127,6 +127,6 @@ fn discount(edit others: [Ballot], chosen: [F64]) {
   scale = F64(chosen.size) * (total + (total * answer_variance).sqrt())
   for edit other in others {
     overlap = math.dot(other.votes, chosen) / scale
-    for i, x in chosen { other.votes[i] -= overlap * x }
+    vector.add_scaled(edit other.votes, -overlap, chosen)
   }
 }

@@ -30,7 +30,7 @@ pub proof fn difference_is_symmetric(a: [F64], b: [F64]) {
   claim identical(difference(a, b), difference(b, a))
 }
 
-fn subtract(a: [F64], b: [F64]) -> List<F64> {
+pub fn subtract(a: [F64], b: [F64]) -> List<F64> {
   require a.size == b.size
 
   List.filled_by(a.size, i => a[i] - b[i])
@@ -47,6 +47,9 @@ fn comes_first(a: [F64], b: [F64]) -> Bool {
   true
 }
 
+// Adds the products in order, in a loop that the proofs about a distance can follow. Use it for all
+// that `between` and `transform` compute. Training and ranking use `math.dot`, which is faster but
+// adds in another order, so exchanging one for the other changes the last bits of the answers.
 pub fn dot(a: [F64], b: [F64]) -> F64 {
   require a.size == b.size
 
@@ -57,6 +60,7 @@ pub fn dot(a: [F64], b: [F64]) -> F64 {
   sum
 }
 
+// Adds `scale` times `addend` to a row, in place.
 pub fn add_scaled(edit row: [F64], scale: F64, addend: [F64]) {
   require row.size == addend.size
 

@@ -86,7 +86,7 @@ fn main() {
 
   // The distance can be saved, and used later on records that it has never seen.
   distance = json.decode<Distance>(json.encode(report.distance))
-  gaps = records.map(record => distance.between(record, [1900.0, 20.0, 9.0, 1.5]))
-  nearest = gaps.find_min_by(gap => gap) else panic("there are coffees")
+  distances = records.map(record => distance.between(record, [1900.0, 20.0, 9.0, 1.5]))
+  nearest = distances.find_min_by(apart => apart) else panic("there are coffees")
   Console.print("\nA new dark roast is most like {coffees[nearest].name}.")
 }

@@ -6,7 +6,7 @@ import ../bench/judge
 import ./tangled { Steps }
 import ../bench/draw
 
-fn question(judgment: Judgment) -> (Int, Int) {
+fn compared_pairs(judgment: Judgment) -> (Int, Int) {
   (a, b) = (tangled.name(judgment.closer), tangled.name(judgment.farther))
   (min(a, b), max(a, b))
 }
@@ -19,10 +19,12 @@ test "the right share of the questions is held back, each with all of its answer
   judgments = tangled.judgments(steps)
   options = Options { held_back_percent, seed, max_steps: 1 }
   held_back = similar.learn(tangled.records(), judgments, options).held_back
-  held = Set.of(held_back.map(i => question(judgments[i])))
-  for i, judgment in judgments { expect held_back.has(i) == held.has(question(judgment)) }
+  held = Set.of(held_back.map(i => compared_pairs(judgments[i])))
+  for i, judgment in judgments {
+    expect held_back.has(i) == held.has(compared_pairs(judgment))
+  }
 
-  asked = Set.of(judgments.map(question)).size
+  asked = Set.of(judgments.map(compared_pairs)).size
   expect held.size == min((asked * held_back_percent + 99) / 100, asked - 1)
 }
 

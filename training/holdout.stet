@@ -7,16 +7,16 @@ import ../core/pairs { Comparison }
 
 pub type Percent = Int where 1 <= it <= 99
 
-// Two pairs that someone was asked to compare, whatever the answer was.
-type Question = (Int, Int)
+// The numbers of the two pairs that a judgment compares, whichever it says is closer.
+type ComparedPairs = (Int, Int)
 
-fn question(comparison: Comparison) -> Question {
+fn compared_pairs(comparison: Comparison) -> ComparedPairs {
   (min(comparison.closer, comparison.farther), max(comparison.closer, comparison.farther))
 }
 
-// Returns whether each judgment is held back. All the answers to one question stay together, since
-// a model could otherwise pass its test by remembering a repeat. The number of questions is rounded
-// up, but one is always left to learn from.
+// Returns whether each judgment is held back. All those that compare the same two pairs stay
+// together, since a model could otherwise pass its test by remembering a repeat. The number of such
+// groups is rounded up, but one is always left to learn from.
 pub fn choose(comparisons: [Comparison], percent: Percent, seed: Int) -> List<Bool> {
   claim result.size == comparisons.size
   claim every i, a in comparisons {
@@ -25,11 +25,11 @@ pub fn choose(comparisons: [Comparison], percent: Percent, seed: Int) -> List<Bo
     }
   }
 
-  questions = Set.of(comparisons.map(question)).keys()
-  count = min((questions.size * percent).ceil_div(100), max(questions.size - 1, 0))
+  groups = Set.of(comparisons.map(compared_pairs)).keys()
+  count = min((groups.size * percent).ceil_div(100), max(groups.size - 1, 0))
   var rng = random.new(seed)
-  held_back = Set.of(rng.sample(questions, count))
-  comparisons.map(comparison => held_back.has(question(comparison)))
+  held_back = Set.of(rng.sample(groups, count))
+  comparisons.map(comparison => held_back.has(compared_pairs(comparison)))
 }
 
 // Returns the positions of the judgments that are held back, and of the others.

@@ -3,6 +3,8 @@
 
 import math
 
+import ../core/vector { add_scaled, subtract }
+
 // How many recent steps the curvature is estimated from.
 const memory = 8
 
@@ -28,8 +30,8 @@ pub fn descend(take start: List<F64>, max_steps: Int, function: fn([F64]) -> Slo
     (next_point, next) = search_line(point, slope, direction, function) else break
     if slope.value - next.value <= tolerance * slope.value.abs() { return next_point }
 
-    move = add_scaled(next_point, -1.0, point)
-    turn = add_scaled(next.gradient, -1.0, slope.gradient)
+    move = subtract(next_point, point)
+    turn = subtract(next.gradient, slope.gradient)
     curvature = math.dot(move, turn)
 
     // Where the function curves downward, the estimate is no use.
@@ -46,7 +48,7 @@ fn downhill(gradient: [F64], history: [Step]) -> List<F64> {
   var direction = gradient.map(x => -x), amounts = List.filled(history.size, 0.0)
   for i, step in reverse history {
     amounts[i] = math.dot(step.move, direction) / step.curvature
-    direction = add_scaled(direction, -amounts[i], step.turn)
+    add_scaled(edit direction, -amounts[i], step.turn)
   }
 
   steepness = match history.last() {
@@ -57,7 +59,7 @@ fn downhill(gradient: [F64], history: [Step]) -> List<F64> {
   if steepness > 0.0 { direction = direction.map(x => x / steepness) }
   for i, step in history {
     correction = amounts[i] - math.dot(step.turn, direction) / step.curvature
-    direction = add_scaled(direction, correction, step.move)
+    add_scaled(edit direction, correction, step.move)
   }
 
   direction
@@ -75,17 +77,12 @@ fn search_line(
 
   var length = 1.0
   for _ in 0..max_halvings {
-    next_point = add_scaled(point, length, direction)
+    var next_point = copy point
+    add_scaled(edit next_point, length, direction)
     next = function(next_point)
     if slope.value - next.value >= sufficient_gain * length * promised { return (next_point, next) }
     length /= 2.0
   }
 
   none
-}
-
-fn add_scaled(base: [F64], scale: F64, addend: [F64]) -> List<F64> {
-  require base.size == addend.size
-
-  List.filled_by(base.size, i => base[i] + scale * addend[i])
 }

@@ -1,17 +1,17 @@
 type Digits = Int where 1 <= it < 1 << 52
 type Exponent = Int where -1074 <= it <= 970
-type Gap = Int where 0 <= it <= 50
+type Difference = Int where 0 <= it <= 50
 
 test "the limit is exactly 1e-14 of the larger value, at any scale" (
   digits: Digits,
   exponent: Exponent,
-  gap: Gap,
+  difference: Difference,
 ) {
   // The values are whole numbers of a unit, so integers give the exact answer.
-  limit = gap * 100_000_000_000_000
-  larger = max(each(digits, limit - 1, limit, limit + 1), gap)
+  limit = difference * 100_000_000_000_000
+  larger = max(each(digits, limit - 1, limit, limit + 1), difference)
   unit = F64(each(1, -1)).ldexp(exponent)
-  (a, b) = (F64(larger) * unit, F64(larger - gap) * unit)
+  (a, b) = (F64(larger) * unit, F64(larger - difference) * unit)
   expect counts_as_equal(a, b) == (larger >= limit) and counts_as_equal(b, a) == (larger >= limit)
 }
 

@@ -47,10 +47,15 @@ Weigher is Trainee {
   }
 }
 
+// Each stage starts every weight at no less than this share of the typical one. A weight's slope is
+// in proportion to it, so a much smaller share would hardly revive it, and one near 1 would undo
+// what the last stage learned. The exact figure is a compromise, and isn't derived from anything.
+const least_start = 0.3
+
 // A weight of 0 has no slope, so a minor feature that one stage dropped could never come back.
 fn revived(weights: [F64]) -> List<F64> {
   typical = (math.dot(weights, weights) / F64(weights.size)).sqrt()
-  weights.map(weight => max(weight.abs(), 0.3 * typical))
+  weights.map(weight => max(weight.abs(), least_start * typical))
 }
 
 fn slope(weights: [F64], examples: [Example], stage: Loss) -> Slope {
