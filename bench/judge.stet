@@ -139,6 +139,6 @@ fn to_choices(metric: Distance, records: [List<F64>], question: Question) -> (F6
   )
 }
 
-pub fn apart(truth: Distance, records: [List<F64>], pair: Pair) -> F64 {
-  truth.between(records[pair.0], records[pair.1])
+pub fn apart(metric: Distance, records: [List<F64>], pair: Pair) -> F64 {
+  metric.between(records[pair.0], records[pair.1])
 }
